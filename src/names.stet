@@ -1,0 +1,38 @@
+// Tidies product names and reads their version numbers. Only spelling is tidied: nothing here
+// measures how alike two names are, since that would fold one product into another.
+import unicode
+
+const trademarks: List<Text> = ["(r)", "(tm)", "®", "™"]
+const separators: List<Text> = ["(", ")", ","]
+const dashes: List<Text> = ["-", "–", "—"]
+
+// Languages are listed, and not matched by their form, which "wi-fi" has too.
+const packaging: Set<Text> = Set.of([
+  "x64", "x86", "x86_64", "amd64", "arm64", "32-bit", "64-bit",
+  "en-us", "en-gb", "de-de", "es-es", "fr-fr", "it-it", "ja-jp", "nl-nl", "pt-br", "zh-cn",
+])
+
+// Splits a name into lower-case words, without trademark signs, parentheses, commas or lone dashes.
+// Other punctuation stays, because Notepad++ isn't Notepad.
+pub fn words(name: Str) -> List<Text> {
+  var tidy = unicode.name_key(name)
+  for mark in trademarks + separators { tidy = tidy.replace(mark, " ") }
+  unicode.words(tidy).filter(word => not dashes.has(word)).map(word => copy word)
+}
+
+// Drops the words that only say which processor or language an installer was for.
+pub fn without_packaging(name: [Text]) -> List<Text> {
+  name.filter(word => not packaging.has(word))
+}
+
+// Whether this is a version number, such as 8 or 3.12.1.
+pub fn is_number(word: Str) -> Bool {
+  word.split('.').all(part => not part.is_empty() and part.bytes.all(byte => byte.is_digit()))
+}
+
+// Whether a version belongs to a series, as 3.1 and 3.1.4 belong to 3.1, and 3.12 doesn't. Every
+// version belongs to the empty series.
+pub fn is_in_series(version: Str, series: Str) -> Bool {
+  rest = version.strip_prefix(series) else return false
+  series.is_empty() or rest.is_empty() or rest.starts_with(".") or rest.starts_with(" ")
+}
