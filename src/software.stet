@@ -1,0 +1,9 @@
+// What a machine can have installed, and how that can differ from its build.
+
+// A product of the catalog, or else a name exactly as the inventory spelled it. The two are never
+// equal, even if they have the same name.
+pub data Software { name: Text, is_recognized: Bool }
+Software is Ordered
+
+pub fn product(name: Str) -> Software { Software { name, is_recognized: true } }
+pub fn unrecognized(name: Str) -> Software { Software { name, is_recognized: false } }
