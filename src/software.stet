@@ -7,3 +7,14 @@ Software is Ordered
 
 pub fn product(name: Str) -> Software { Software { name, is_recognized: true } }
 pub fn unrecognized(name: Str) -> Software { Software { name, is_recognized: false } }
+
+pub type Change = missing | extra
+pub data Difference { change: Change, software: Software }
+
+pub fn missing(software: Software) -> Difference { Difference { change: :missing, software } }
+pub fn extra(software: Software) -> Difference { Difference { change: :extra, software } }
+
+// Sorts by name, so that a product's old and new versions end up side by side.
+pub fn in_order(differences: [Difference]) -> List<Difference> {
+  differences.sorted_by(difference => (difference.software, Int(difference.change)))
+}

@@ -1,0 +1,11 @@
+// Short ways to write test data.
+import time { Date }
+import ./software { Difference }
+
+pub fn date(text: Str) -> Date { Date.parse(text) else panic("tests give real dates") }
+
+// Reads "+Word" as an extra product, and "-Word" as a missing one.
+pub fn difference(text: Str) -> Difference {
+  product = software.product(text[1..])
+  if text.starts_with("+") { software.extra(product) } else { software.missing(product) }
+}
