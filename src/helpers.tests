@@ -1,6 +1,6 @@
 // Short ways to write test data.
 import time { Date }
-import ./software { Difference }
+import ./software { Difference, Software }
 
 pub fn date(text: Str) -> Date { Date.parse(text) else panic("tests give real dates") }
 
@@ -8,4 +8,13 @@ pub fn date(text: Str) -> Date { Date.parse(text) else panic("tests give real da
 pub fn difference(text: Str) -> Difference {
   product = software.product(text[1..])
   if text.starts_with("+") { software.extra(product) } else { software.missing(product) }
+}
+
+// Reads a list such as "Word, Excel".
+pub fn products(text: Str) -> Set<Software> {
+  Set.of(items(text).map(name => software.product(name)))
+}
+
+fn items(text: Str) -> List<Str> {
+  text.split(',').map(item => item.trim()).filter(item => not item.is_empty())
 }

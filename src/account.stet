@@ -1,0 +1,76 @@
+// The account of one machine: how it differs from its build, and where each difference is filed.
+// Grouping only moves differences within an account, so no mistake there can lose or invent one.
+import time { Date }
+import ./exceptions { Exception, Standing }
+import ./software { Difference, Software, extra, missing }
+
+pub data Machine {
+  name: Text,
+  role: Text,
+  build: Frozen<Set<Software>>,
+  installed: Set<Software>,
+  granted: List<Exception> = [],
+}
+
+pub type Account {
+  pub readonly machine: Machine,
+  pub readonly today: Date,
+  pub readonly grouped: Map<Difference, Int>,  // Each has the number of its group.
+  pub readonly individual: Set<Difference>,
+}
+  // The build, the group differences and the individual differences give exactly the inventory.
+  claim every item: Software {
+    @machine.installed.has(item)
+      == (@lists(extra(item)) or (@machine.build.has(item) and not @lists(missing(item))))
+  }
+  // No difference is made up.
+  claim every difference: Difference {
+    if @lists(difference) { @machine.really_has(difference) }
+  }
+  // No difference is counted twice.
+  claim every difference: Difference {
+    not (@grouped.has(difference) and @individual.has(difference))
+  }
+
+spec fn Account.lists(self, difference: Difference) -> Bool {
+  @grouped.has(difference) or @individual.has(difference)
+}
+
+spec fn Machine.really_has(self, difference: Difference) -> Bool {
+  match difference.change {
+    :missing => @build.has(difference.software) and not @installed.has(difference.software)
+    :extra => @installed.has(difference.software) and not @build.has(difference.software)
+  }
+}
+
+// Compares a machine with its build. Every difference starts as an individual one.
+pub fn Account.new(take machine: Machine, today: Date) -> Account {
+  claim identical(result.machine, old machine) and result.today == today
+
+  lacks = machine.build.difference(machine.installed).map(item => missing(item))
+  adds = machine.installed.difference(machine.build).map(item => extra(item))
+  Account { machine, today, grouped: Map(), individual: Set.of(lacks + adds) }
+}
+
+pub fn Account.standing(self, difference: Difference) -> Standing {
+  exceptions.standing(difference, @machine.granted, @today)
+}
+
+// The differences that neither a group nor an exception accounts for.
+pub fn Account.unexplained(self) -> Set<Difference> {
+  // A difference whose exceptions have all expired doesn't drop out of sight.
+  claim every difference in @individual {
+    result.has(difference)
+      or @machine.granted.any(each => each.allows == difference and @today <= each.until)
+  }
+
+  @individual.filter(difference => @standing(difference) is not :excused(_))
+}
+
+pub fn Account.move_to_group(edit self, difference: Difference, number: Int) {
+  require @individual.has(difference), @standing(difference) is not :excused(_)
+  claim identical(@machine, old @machine) and @today == old @today
+
+  @individual.swap_remove(difference)
+  @grouped[difference] = number
+}
