@@ -1,0 +1,149 @@
+// Finds sets of differences that repeatedly occur together.
+//
+// Each difference in turn, commonest first, is the seed of a set: itself and the differences that
+// go with it. The machines that have most of that set become a group, and what the group explains
+// is taken out of the search. A machine can so be in several groups, one for each of its histories.
+import ./software { Difference }
+
+pub type MinMachines = Int where it >= 2
+
+// `machine` is a position in the list given to `find`. `shares` is the part of the group's
+// differences that applies to it.
+pub data Member { machine: Int, shares: List<Difference> }
+pub data Group { differences: List<Difference>, members: List<Member> }
+
+pub fn Group.explained(self) -> Int { @members.sum(member => member.shares.size) }
+
+// Takes each machine's differences, and returns the groups, with those that explain most first.
+pub fn find(machines: [Set<Difference>], min_machines: MinMachines) -> List<Group> {
+  var search = Search(machines, min_machines), groups = List<Group>()
+  seeds = List.filled_by(search.holders.size, id => id).sorted_by(id => -search.holders[id].size)
+  for seed in seeds {
+    while search.best_around(seed) is some(found) { groups.push(search.take_out(found)) }
+  }
+
+  // One difference alone is weak evidence of a shared history, so it has to be widespread.
+  widespread = max(min_machines, machines.size.ceil_div(100))
+  for seed in seeds {
+    if search.holders[seed].size < widespread { continue }
+    groups.push(search.take_out(Candidate { ids: [seed], machines: search.holders[seed] }))
+  }
+
+  groups.sort_by(group => -group.explained())
+  groups
+}
+
+// A position in `Search.differences`.
+type DifferenceId = Int
+
+// `open` and `holders` are two views of what no group explains yet: by machine, and by difference.
+type Search {
+  differences: List<Difference>,
+  open: List<List<DifferenceId>>,
+  holders: List<List<Int>>,
+  min_machines: MinMachines,
+}
+
+// Both lists are sorted.
+data Candidate { ids: List<DifferenceId>, machines: List<Int> }
+
+fn Search.new(machines: [Set<Difference>], min_machines: MinMachines) -> Search {
+  var holders_of = Map<Difference, List<Int>>()
+  for machine, differences in machines {
+    for difference in differences { holders_of.get_or_insert(difference, []).push(machine) }
+  }
+
+  // Ids follow the names, so that no tie is settled by the order of the input.
+  differences = software.in_order(holders_of.keys())
+  holders = differences.map(difference => holders_of[difference])
+  var open = List.filled(machines.size, List<DifferenceId>())
+  for id, holding in holders {
+    for machine in holding { open[machine].push(id) }
+  }
+
+  Search { differences, open, holders, min_machines }
+}
+
+fn Search.best_around(self, seed: DifferenceId) -> Candidate? {
+  with_seed = @holders[seed].size
+  if with_seed < @min_machines { return none }
+
+  companions = tally(@open, @holders[seed]).filter((id, with_both) => {
+    Overlap { fleet: @open.size, with_seed, with_other: @holders[id].size, with_both }.is_telling()
+  })
+
+  // The loosest companions can make a set that few machines have most of, so try without them too.
+  var sets = [4, 3, 2].map(quarters => {
+    companions.filter((_, with_both) => 4 * with_both >= quarters * with_seed).keys().sorted()
+  })
+
+  sets.dedup()
+  sets.filter_map(ids => @settle(ids)).max_by(found => @saving(found))
+}
+
+// How many machines there are, and how many have the seed, another difference, or both.
+data Overlap { fleet: Int, with_seed: Int, with_other: Int, with_both: Int }
+
+// Whether the two differences seem to have one cause, and don't just happen to meet.
+fn Overlap.is_telling(self) -> Bool {
+  with_either = @with_seed + @with_other - @with_both
+  nearly_coincide = 10 * @with_both >= 9 * with_either
+  usually_follows = 2 * @with_both > @with_seed
+  is_fair_share = 10 * @with_both >= @with_other
+  is_twice_as_likely =
+    @with_both * (@fleet - @with_seed) > 2 * (@with_other - @with_both) * @with_seed
+
+  nearly_coincide or (usually_follows and is_fair_share and is_twice_as_likely)
+}
+
+// Shrinks a set until every member has three quarters of it, and each of its differences is on most
+// of the members.
+fn Search.settle(self, take ids: List<DifferenceId>) -> Candidate? {
+  while ids.size >= 2 {
+    machines = reaching(tally(@holders, ids), (3 * ids.size).ceil_div(4))
+    counts = tally(@open, machines)
+    needed = max(@min_machines, machines.size / 2 + 1)
+    typical = ids.filter(id => counts.get(id) is some(count) and count >= needed)
+    if typical.size == ids.size { return Candidate { ids, machines } }
+    ids = typical
+  }
+
+  none
+}
+
+// How many fewer things the report has to say if this becomes a group.
+fn Search.saving(self, found: Candidate) -> Int {
+  counts = tally(@holders, found.ids)
+  explained = found.machines.sum(machine => counts[machine])
+  departures = found.ids.size * found.machines.size - explained
+  explained - departures - found.ids.size - found.machines.size
+}
+
+fn Search.take_out(edit self, found: Candidate) -> Group {
+  ids = Set.of(found.ids)
+  var members = List<Member>()
+  for machine in found.machines {
+    shares = @open[machine].filter(id => ids.has(id)).map(id => @differences[id])
+    members.push(Member { machine, shares })
+    @open[machine].retain(id => not ids.has(id))
+  }
+
+  machines = Set.of(found.machines)
+  for id in ids { @holders[id].retain(machine => not machines.has(machine)) }
+
+  Group { differences: found.ids.map(id => @differences[id]), members }
+}
+
+// Counts how many of the chosen lists each number is in.
+fn tally(lists: [List<Int>], chosen: [Int]) -> Map<Int, Int> {
+  var counts = Map<Int, Int>()
+  for at in chosen {
+    for number in lists[at] { counts.increment(number) }
+  }
+
+  counts
+}
+
+fn reaching(counts: Map<Int, Int>, needed: Int) -> List<Int> {
+  counts.filter((_, count) => count >= needed).keys().sorted()
+}

@@ -1,0 +1,107 @@
+import random
+
+// Each letter is a difference.
+fn machine(letters: Str) -> Set<Difference> {
+  Set.of(letters.char_list().map(letter => software.extra(software.product("{letter}"))))
+}
+
+// Makes so many machines of each kind.
+fn fleet(kinds: [(Int, Str)]) -> List<Set<Difference>> {
+  kinds.flat_map(((count, letters)) => List.filled(count, machine(letters)))
+}
+
+fn letters_of(differences: [Difference]) -> Text {
+  differences.map(difference => difference.software.name).join("")
+}
+
+// Gives each group's differences, and how many members it has.
+fn outline(kinds: [(Int, Str)], min_machines: MinMachines = 3) -> List<Text> {
+  find(fleet(kinds), min_machines)
+    .map(group => { "{letters_of(group.differences)} {group.members.size}" })
+}
+
+test "no differences make no groups" {
+  expect outline([]).is_empty()
+  expect outline([(5, "")]).is_empty()
+}
+
+test "a set has to repeat on enough machines" {
+  expect outline([(3, "ab"), (2, "xy")]) == ["ab 3"]
+  expect outline([(3, "ab"), (2, "xy")], min_machines: 2) == ["ab 3", "xy 2"]
+  expect outline([(3, "ab")]) == ["ab 3"]
+}
+
+test "a machine with two histories is in both groups" {
+  expect outline([(10, "abc"), (4, "abcxy"), (6, "xy"), (20, "")]) == ["abc 14", "xy 10"]
+}
+
+test "one difference can be part of several histories" {
+  expect outline([(7, "ab"), (6, "ac"), (5, "ad"), (40, "")]) == ["ab 7", "ac 6", "ad 5"]
+}
+
+test "a difference that's almost everywhere isn't drawn into another history" {
+  expect outline([(60, "abz"), (40, "z")]) == ["ab 60", "z 100"]
+  expect outline([(18, "abz"), (2, "ab"), (72, "z"), (8, "")]) == ["z 90", "ab 20"]
+}
+
+test "a machine with three quarters of a group joins it, for just what it has" {
+  [group] = find(fleet([(8, "abcd"), (1, "abd"), (1, "ab"), (20, "")]), 3) else panic("one group")
+  expect letters_of(group.differences) == "abcd"
+  expect group.members.size == 9 and letters_of(group.members[8].shares) == "abd"
+}
+
+test "a lone difference has to be on one machine in a hundred" {
+  expect outline([(10, "a"), (9, "b"), (3, "xy"), (978, "")]) == ["a 10", "xy 3"]
+}
+
+test "planted histories are found whole, among overlaps and noise" {
+  var rng = random.new(u64(each(0..10))), machines = List<Set<Difference>>()
+  for index in 0..1000 {
+    var letters = ""
+    for (history, percent) in [("abcdefghijkl", 10), ("mnop", 20), ("qr", 15), ("z", 60)] {
+      if rng.below(100) >= percent { continue }
+      for letter in history.chars {
+        if rng.below(100) > 0 { letters.push_char(letter) }
+      }
+    }
+
+    var differences = machine(letters)
+    if rng.below(10) == 0 {
+      differences.add(software.extra(software.unrecognized("{index}")))
+    }
+
+    machines.push(differences)
+  }
+
+  expect find(machines, 3).map(group => letters_of(group.differences)).sorted()
+    == ["abcdefghijkl", "mnop", "qr", "z"]
+}
+
+type Letter = a | b | c | d | e | f
+type Copies = Int where 1 <= it <= 5
+
+test "groups are well formed, and explain a difference at most once" (
+  kinds: List<(Copies, List<Letter>)>,
+) {
+  var left = kinds.flat_map(((count, letters)) => {
+    List.filled(count, machine(letters.map(letter => letter.name).join("")))
+  })
+
+  groups = find(left, 3)
+  expect find(left.map(each => Set.of(each.keys().reversed())), 3) == groups
+
+  for group in groups {
+    for difference in group.differences {
+      sharing = group.members.count(member => member.shares.has(difference))
+      expect sharing >= 3 and 2 * sharing > group.members.size
+    }
+
+    for member in group.members {
+      expect 4 * member.shares.size >= 3 * group.differences.size
+      for difference in member.shares {
+        was_there = left[member.machine].swap_remove(difference)
+        expect was_there and group.differences.has(difference)
+      }
+    }
+  }
+}
