@@ -1,0 +1,29 @@
+fn due_dates(text: Str) -> List<Text> {
+  var found = List<Text>()
+  Sheet { name: "due.csv", text }.each_row(["who", "due"], row => {
+    found.push("{row.filled("who")} {row.date("due")}")
+  })
+
+  found
+}
+
+fn complaint(text: Str) -> Text {
+  _ = due_dates(text) catch e { return "{e.line}: {e.message}" }
+  "none"
+}
+
+test "a spreadsheet's export is read as it comes" {
+  text = each(
+    "who,due\nAnn,2027-01-07",
+    "\u{feff}Due;Note; WHO \r\n2027-01-07;a, b, c, d; Ann \r\n\r\n",
+    "who\tdue\n\"Ann\"\t2027-01-07\n",
+  )
+  expect due_dates(text) == ["Ann 2027-01-07"]
+}
+
+test "a mistake is reported with its line" {
+  expect complaint(each("", "name,due\n")) == `1: the header has no column "who"`
+  expect complaint("who,due\n\n ,2027-01-07") == `3: the column "who" is blank`
+  expect complaint("who,due\nAnn,2027-02-30") == `2: "2027-02-30" isn't a date such as 2027-03-31`
+  expect complaint("who,due\n\"Ann,2027-01-07") == "2: a quote isn't closed"
+}
