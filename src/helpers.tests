@@ -18,3 +18,6 @@ pub fn products(text: Str) -> Set<Software> {
 fn items(text: Str) -> List<Str> {
   text.split(',').map(item => item.trim()).filter(item => not item.is_empty())
 }
+
+// Reads a list such as "+Word, -Excel".
+pub fn differences(text: Str) -> List<Difference> { items(text).map(item => difference(item)) }
