@@ -1,0 +1,122 @@
+// The report that support staff read.
+import ./account { Account }
+import ./fleet { Gap }
+import ./grouping { Group }
+import ./software { Difference }
+import ./suites { Suite }
+import ./survey { Survey }
+import ./wording { difference_lines, name_lines }
+
+pub fn whole_fleet(found: Survey, known: [Suite]) -> Text {
+  unusual = found.unusual()
+  var paragraphs: List<List<Text>> = [summary(found, unusual.size)]
+  for at, group in found.groups { paragraphs.push(group_lines(at + 1, group, found, known)) }
+
+  unusual_lines = unusual.flat_map(each => machine_lines(each, each.unexplained(), known))
+  excused_lines = found.accounts.flat_map(each => machine_lines(each, excused(each), known))
+  skipped_lines = found.skipped.map(each => "{each.name}: {gap_text(each.gap)}")
+  paragraphs.push(section("Unusual machines", unusual_lines))
+  paragraphs.push(section("Excused by exceptions", excused_lines))
+  paragraphs.push(section("Unrecognized products", unrecognized_lines(found)))
+  paragraphs.push(section("Not compared", skipped_lines))
+  page(paragraphs)
+}
+
+// Every line goes through here, so nothing from the input reaches the terminal unescaped.
+fn page(paragraphs: [List<Text>]) -> Text {
+  shown = paragraphs.filter(lines => not lines.is_empty())
+  shown.map(lines => lines.map(line => "{wording.visible(line)}\n").join("")).join("\n")
+}
+
+fn section(heading: Str, lines: [Text]) -> List<Text> {
+  if lines.is_empty() { return [] }
+  [copy heading] + lines.map(line => "  {line}")
+}
+
+fn excused(subject: Account) -> Set<Difference> {
+  subject.individual.difference(subject.unexplained())
+}
+
+fn summary(found: Survey, unusual: Int) -> List<Text> {
+  compared = found.accounts.size
+  approved = found.accounts.count(each => each.grouped.is_empty() and each.unexplained().is_empty())
+  grouped = found.accounts.sum(each => each.grouped.size)
+  individual = found.accounts.sum(each => each.individual.size)
+  allowed = found.accounts.sum(each => excused(each).size)
+
+  var lines: List<Text> = [
+    "{compared.with_noun("machine", "machines")}: {approved} as approved, "
+      + "{compared - approved - unusual} explained by groups, {unusual} unusual",
+    "{(grouped + individual).with_noun("difference", "differences")}: {grouped} in "
+      + "{found.groups.size.with_noun("group", "groups")}, {individual} individual ({allowed} excused)",
+  ]
+  if not found.skipped.is_empty() {
+    lines.push("{found.skipped.size.with_noun("other machine", "other machines")} not compared")
+  }
+
+  section("Workstations against their builds on {found.today}", lines)
+}
+
+fn group_lines(number: Int, group: Group, found: Survey, known: [Suite]) -> List<Text> {
+  var roles = Map<Text, Int>(), lapsed = List<Text>()
+  var by_shares = Map<List<Difference>, List<Text>>()
+  for member in group.members {
+    subject = found.accounts[member.machine]
+    roles.increment(subject.machine.role)
+    by_shares.get_or_insert(member.shares, []).push(subject.machine.name)
+    if member.shares.any(each => subject.standing(each) is :expired(_)) {
+      lapsed.push(subject.machine.name)
+    }
+  }
+
+  var lines = difference_lines(group.differences, known)
+  lines += name_lines("Roles", roles.map((role, count) => "{role} ({count})").sorted())
+  for shares in by_shares.keys().sorted_by(shares => -shares.size) {
+    absent = group.differences.filter(each => not shares.has(each))
+    lines += name_lines(if absent.is_empty() { "Machines" } else { "Also" }, by_shares[shares])
+    lines += difference_lines(absent, known).map(line => "  but not:  {line}")
+  }
+
+  if not lapsed.is_empty() { lines += name_lines("Exception expired on", lapsed) }
+  section("Group {number}, {group.members.size} machines", lines)
+}
+
+fn machine_lines(subject: Account, differences: Set<Difference>, known: [Suite]) -> List<Text> {
+  section(machine_heading(subject), remarked_lines(subject, differences.keys(), known))
+}
+
+fn machine_heading(subject: Account) -> Text {
+  groups = group_numbers(subject).map(number => ", group {number}").join("")
+  "{subject.machine.name} ({subject.machine.role}{groups})"
+}
+
+fn group_numbers(subject: Account) -> List<Int> { Set.of(subject.grouped.values()).keys().sorted() }
+
+// Components only join into a suite if the same remark is true of them all.
+fn remarked_lines(subject: Account, differences: [Difference], known: [Suite]) -> List<Text> {
+  var lines = List<Text>()
+  by_remark = differences.group_by(each => wording.remark(subject.standing(each)))
+  for remark in by_remark.keys().sorted() {
+    lines += difference_lines(by_remark[remark], known).map(line => line + remark)
+  }
+
+  lines
+}
+
+fn unrecognized_lines(found: Survey) -> List<Text> {
+  names = found.unrecognized.keys().sorted()
+  names.sorted_by(name => -found.unrecognized[name].machines.size).map(name => {
+    seen = found.unrecognized[name]
+    line = "\"{name}\" on {seen.machines.size.with_noun("machine", "machines")}"
+    if seen.versions.is_empty() { return line }
+    "{line}, version {seen.versions.keys().sorted().join(", ")}"
+  })
+}
+
+fn gap_text(gap: Gap) -> Text {
+  match gap {
+    :no_role => "it has no role"
+    :no_build(role) => "its role, {role}, has no build"
+    :no_inventory => "it isn't in the inventory"
+  }
+}

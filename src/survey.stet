@@ -1,0 +1,38 @@
+// Compares every machine with its build, and files the differences that groups explain.
+import time { Date }
+import ./account { Account }
+import ./fleet { Fleet, Sightings, Skipped }
+import ./grouping { Group, MinMachines }
+
+// A group's members are positions in `accounts`. Its number is its own position plus one.
+pub data Survey {
+  today: Date,
+  accounts: List<Account>,
+  groups: List<Group>,
+  skipped: List<Skipped>,
+  unrecognized: Map<Text, Sightings>,
+}
+
+pub fn Survey.new(take given: Fleet, today: Date, min_machines: MinMachines) -> Survey {
+  Fleet { machines, skipped, unrecognized } = take given
+  var accounts = List<Account>()
+  for machine in take machines { accounts.push(Account(machine, today)) }
+
+  groups = grouping.find(accounts.map(each => each.unexplained()), min_machines)
+  for at, group in groups {
+    for member in group.members {
+      for difference in member.shares { accounts[member.machine].move_to_group(difference, at + 1) }
+    }
+  }
+
+  Survey { today, accounts, groups, skipped, unrecognized }
+}
+
+// The machines that have something unexplained, starting with those that have most.
+pub fn Survey.unusual(self) -> List<read Account> {
+  counts = @accounts.map(each => each.unexplained().size)
+  positions = List.filled_by(counts.size, at => at).filter(at => counts[at] > 0)
+  var found = List<read Account>()
+  for at in positions.sorted_by(at => -counts[at]) { found.push(@accounts[at]) }
+  found
+}
