@@ -45,7 +45,7 @@ fn run(options: Options) -> Text {
   )
 
   found = Survey(workstations, options.on else local_date(), options.min_machines)
-  report.whole_fleet(found, defined.suites)
+  report.whole_fleet(found, defined)
 }
 
 fn report_error(exit_code: u8, message: Str) -> u8 {

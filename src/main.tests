@@ -43,7 +43,10 @@ test "the report has the groups, and then the unusual machines" with scenarios {
       8 differences: 6 in 1 group, 2 individual (0 excused)
       1 other machine not compared
 
-    Group 1, 3 machines
+      Group  Machines  Differences  Likely history
+          1         3            2  an unfinished upgrade
+
+    Group 1: an unfinished upgrade
       missing  Java 17
       extra    Java 8
       Roles: Sales (3)
@@ -80,6 +83,17 @@ test "an exception keeps a machine out of a group until it expires" with scenari
     ungrouped = run_command("in --on 2027-01-08 --min-machines 4").stdout
     expect ungrouped.contains("3 unusual") and ungrouped.contains("Unusual machines\n  C (Sales)")
     expect ungrouped.contains("extra    Java 8 [exception ended 2027-01-07: payroll]")
+  })
+}
+
+test "a group is put down to expired exceptions if most of its machines had them" with scenarios {
+  with_tool(() => {
+    grant(
+      ["A", "B"]
+        .map(name => "{name},extra,Java 8,,2026-01-01,\n{name},missing,Java 17,,2026-01-01,")
+        .join("\n")
+    )
+    expect run_command("in").stdout.contains("Group 1: exceptions that have expired")
   })
 }
 

@@ -1,16 +1,23 @@
 // The report that support staff read.
+import unicode
 import ./account { Account }
 import ./fleet { Gap }
 import ./grouping { Group }
+import ./history
+import ./policy { Policy }
 import ./software { Difference }
 import ./suites { Suite }
 import ./survey { Survey }
 import ./wording { difference_lines, name_lines }
 
-pub fn whole_fleet(found: Survey, known: [Suite]) -> Text {
+pub fn whole_fleet(found: Survey, defined: Policy) -> Text {
+  known = defined.suites
   unusual = found.unusual()
-  var paragraphs: List<List<Text>> = [summary(found, unusual.size)]
-  for at, group in found.groups { paragraphs.push(group_lines(at + 1, group, found, known)) }
+  titles = found.groups.map(group => history.guess(group, found.accounts, defined).title())
+  var paragraphs: List<List<Text>> = [summary(found, unusual.size), overview(found.groups, titles)]
+  for at, group in found.groups {
+    paragraphs.push(section("Group {at + 1}: {titles[at]}", group_lines(group, found, known)))
+  }
 
   unusual_lines = unusual.flat_map(each => machine_lines(each, each.unexplained(), known))
   excused_lines = found.accounts.flat_map(each => machine_lines(each, excused(each), known))
@@ -57,7 +64,17 @@ fn summary(found: Survey, unusual: Int) -> List<Text> {
   section("Workstations against their builds on {found.today}", lines)
 }
 
-fn group_lines(number: Int, group: Group, found: Survey, known: [Suite]) -> List<Text> {
+fn overview(groups: [Group], titles: [Text]) -> List<Text> {
+  if groups.is_empty() { return [] }
+  var rows: List<List<Text>> = [["Group", "Machines", "Differences", "Likely history"]]
+  for at, group in groups {
+    rows.push(["{at + 1}", "{group.members.size}", "{group.differences.size}", titles[at]])
+  }
+
+  unicode.format_table(rows, [:right, :right, :right]).lines().map(line => "  {line}")
+}
+
+fn group_lines(group: Group, found: Survey, known: [Suite]) -> List<Text> {
   var roles = Map<Text, Int>(), lapsed = List<Text>()
   var by_shares = Map<List<Difference>, List<Text>>()
   for member in group.members {
@@ -78,7 +95,7 @@ fn group_lines(number: Int, group: Group, found: Survey, known: [Suite]) -> List
   }
 
   if not lapsed.is_empty() { lines += name_lines("Exception expired on", lapsed) }
-  section("Group {number}, {group.members.size} machines", lines)
+  lines
 }
 
 fn machine_lines(subject: Account, differences: Set<Difference>, known: [Suite]) -> List<Text> {

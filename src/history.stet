@@ -1,0 +1,121 @@
+// Guesses how a group's machines came to differ. The guess is only a heading: it never changes what
+// is reported as a difference.
+import ./account { Account }
+import ./grouping { Group }
+import ./names
+import ./policy { Build, Policy }
+import ./software { Difference, Software }
+import ./suites
+
+pub type History =
+  | expired_exceptions
+  | unfinished_upgrade
+  | early_upgrade
+  | other_build(role: Text)
+  | added_build(role: Text)
+  | incomplete_suite(name: Text)
+  | unknown
+
+pub fn History.title(self) -> Text {
+  match self {
+    :expired_exceptions => "exceptions that have expired"
+    :unfinished_upgrade => "an unfinished upgrade"
+    :early_upgrade => "an upgrade ahead of the build"
+    :other_build(role) => "the {role} build in place of their own"
+    :added_build(role) => "the {role} build on top of their own"
+    :incomplete_suite(name) => "an incomplete {name}"
+    :unknown => "cause unknown"
+  }
+}
+
+pub fn guess(group: Group, accounts: [Account], defined: Policy) -> History {
+  var votes = Map<History, Int>(), by_role = Map<Text, History>()
+  for member in group.members {
+    subject = accounts[member.machine]
+    if member.shares.all(each => subject.standing(each) is :expired(_)) {
+      votes.increment(:expired_exceptions)
+      continue
+    }
+
+    votes.increment(by_role.get_or_insert_by(subject.machine.role, () => {
+      guess_from_build(group.differences, subject.machine.build, defined)
+    }))
+  }
+
+  for history, count in votes {
+    if 2 * count > group.members.size { return history }
+  }
+
+  :unknown
+}
+
+fn guess_from_build(differences: [Difference], build: Set<Software>, defined: Policy) -> History {
+  upgrade(differences, build)
+    else other_build(differences, build, defined.builds.values())
+    else incomplete_suite(differences, build, defined)
+    else :unknown
+}
+
+fn is_most(part: Int, whole: Int) -> Bool { part > 0 and 4 * part >= 3 * whole }
+
+// Most of the differences are other versions of approved products, or the versions they displace.
+fn upgrade(differences: [Difference], build: Set<Software>) -> History? {
+  var involved = Set<Software>(), is_behind = false
+  for difference in differences {
+    if difference.change != :extra or not difference.software.is_recognized { continue }
+    found = Release(difference.software.name)
+    for item in build {
+      approved = Release(item.name)
+      if approved.family != found.family { continue }
+      if found.version.is_empty() or approved.version.is_empty() { continue }
+      involved.extend([item, difference.software])
+      if found.version < approved.version { is_behind = true }
+    }
+  }
+
+  explained = differences.count(each => involved.has(each.software))
+  if not is_most(explained, differences.size) { return none }
+  if is_behind { :unfinished_upgrade } else { :early_upgrade }
+}
+
+// A product's name, as its numbers and its other words.
+data Release { family: List<Text>, version: List<(Int, Text)> }
+
+fn Release.new(name: Str) -> Release {
+  words = names.words(name)
+  parts = words
+    .filter(word => names.is_number(word))
+    .flat_map(word => word.split('.').map(part => copy part))
+  Release {
+    family: words.filter(word => not names.is_number(word)),
+    version: parts.map(digits => (digits.size, digits)),  // The length puts 8 before 17.
+  }
+}
+
+// Most of the differences lead toward another build, and they bring in most of what it adds.
+fn other_build(differences: [Difference], own: Set<Software>, builds: [Build]) -> History? {
+  var best: History? = none, best_size = 1  // A single product isn't a build.
+  for other in builds.sorted_by(each => (each.products.size, each.role)) {
+    toward =
+      differences.filter(each => other.products.has(each.software) == (each.change == :extra))
+    gained = toward.count(each => each.change == :extra)
+    if toward.size <= best_size or not is_most(toward.size, differences.size) { continue }
+    if not is_most(gained, other.products.difference(own).size) { continue }
+    best = if gained == toward.size { :added_build(other.role) } else { :other_build(other.role) }
+    best_size = toward.size
+  }
+
+  best
+}
+
+// The differences are some, but not all, of the components of an approved suite.
+fn incomplete_suite(differences: [Difference], build: Set<Software>, defined: Policy) -> History? {
+  for suite in suites.condense(build, defined.suites).suites {
+    is_within = differences.all(each => suite.components.has(each.software))
+    if is_within and differences.size < suite.components.size {
+      return :incomplete_suite(suite.name)
+    }
+  }
+
+  none
+}
