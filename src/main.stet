@@ -16,9 +16,14 @@ data Options {
   folder: cli.File,  // the folder that has the CSV files
   on: Date?,  // judge exceptions as of this day, such as 2027-03-31, and not today
   min_machines: MinMachines = 3,  // the fewest machines that make a group
+  machine: Text?,  // show this machine's build, differences and inventory
 }
 
-Options is cli.Cli { folder as "FOLDER", on as "--on DATE" }
+Options is cli.Cli {
+  folder as "FOLDER", on as "--on DATE", machine as "--machine NAME"
+}
+
+data UnknownMachine { name: Text }
 
 fn read_sheet(folder: Path, name: Str) -> Sheet {
   Sheet { name, text: io.read_text("{folder}/{name}") }
@@ -45,6 +50,10 @@ fn run(options: Options) -> Text {
   )
 
   found = Survey(workstations, options.on else local_date(), options.min_machines)
+  if options.machine is some(name) {
+    return report.one_machine(name, found, defined.suites) else fail UnknownMachine { name }
+  }
+
   report.whole_fleet(found, defined)
 }
 
@@ -57,6 +66,7 @@ fn main() -> u8 {
   output = run(options) catch failure {
     return report_error(2, match failure {
       BadInput(e) => "{e.file}, line {e.line}: {e.message}"
+      UnknownMachine(e) => "there's no machine called \"{e.name}\""
       io.Error(e) => "{e}"
       zone.UnknownZone(e) => "{e}"
     })

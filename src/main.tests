@@ -97,6 +97,35 @@ test "a group is put down to expired exceptions if most of its machines had them
   })
 }
 
+test "--machine shows how one machine adds up" with scenarios {
+  expected = """
+    C (Sales, group 1) on 2027-01-07
+
+    Approved build
+      Java 17
+      Word
+
+    Differences in group 1
+      missing  Java 17
+      extra    Java 8
+
+    Individual differences
+      extra    "MS Word Viewer" (unrecognized)
+      missing  Word [excused until 2027-06-30]
+
+    Normalized inventory
+      Java 8
+      "MS Word Viewer" (unrecognized)
+
+    """
+  with_tool(() => {
+    grant("C,missing,Word,,2027-06-30,")
+    expect run_command("in --on 2027-01-07 --machine c") == CommandResult { stdout: expected }
+    expect run_command("in --machine E").stdout == "E wasn't compared: it isn't in the inventory\n"
+    expect run_command("in --machine F") == refusal(`there's no machine called "F"`)
+  })
+}
+
 test "without --on, the date is today's" with scenarios {
   with_tool(() => {
     expect run_command("in").stdout.contains("on {time.date(Clock.now())}\n")

@@ -8,7 +8,7 @@ import ./policy { Policy }
 import ./software { Difference }
 import ./suites { Suite }
 import ./survey { Survey }
-import ./wording { difference_lines, name_lines }
+import ./wording { difference_lines, name_lines, software_lines }
 
 pub fn whole_fleet(found: Survey, defined: Policy) -> Text {
   known = defined.suites
@@ -26,6 +26,40 @@ pub fn whole_fleet(found: Survey, defined: Policy) -> Text {
   paragraphs.push(section("Excused by exceptions", excused_lines))
   paragraphs.push(section("Unrecognized products", unrecognized_lines(found)))
   paragraphs.push(section("Not compared", skipped_lines))
+  page(paragraphs)
+}
+
+// One machine's whole account, from its build to its inventory. It's none for an unknown name.
+pub fn one_machine(name: Str, found: Survey, known: [Suite]) -> Text? {
+  key = unicode.name_key(name)
+  if found.accounts.first_where(each => unicode.name_key(each.machine.name) == key)
+      is some(subject) {
+    return account_page(subject, known)
+  }
+
+  skipped = try found.skipped.first_where(each => unicode.name_key(each.name) == key)
+  strangers = found.unrecognized.filter((_, seen) => seen.machines.has(skipped.name))
+  page([
+    ["{skipped.name} wasn't compared: {gap_text(skipped.gap)}"],
+    section("Unrecognized products", strangers.keys().sorted().map(each => "\"{each}\"")),
+  ])
+}
+
+fn account_page(subject: Account, known: [Suite]) -> Text {
+  var paragraphs: List<List<Text>> = [
+    ["{machine_heading(subject)} on {subject.today}"],
+    section("Approved build", software_lines(subject.machine.build, known)),
+  ]
+  for number in group_numbers(subject) {
+    shares = subject.grouped.filter((_, group) => group == number).keys()
+    paragraphs.push(
+      section("Differences in group {number}", remarked_lines(subject, shares, known))
+    )
+  }
+
+  individual = remarked_lines(subject, subject.individual.keys(), known)
+  paragraphs.push(section("Individual differences", individual))
+  paragraphs.push(section("Normalized inventory", software_lines(subject.machine.installed, known)))
   page(paragraphs)
 }
 
