@@ -16,6 +16,14 @@ pub data Fleet {
 pub data Skipped { name: Text, gap: Gap }
 pub type Gap = no_role | no_build(role: Text) | no_inventory
 
+pub fn Gap.reason(self) -> Text {
+  match self {
+    :no_role => "it has no role"
+    :no_build(role) => "its role, {role}, has no build"
+    :no_inventory => "it isn't in the inventory"
+  }
+}
+
 pub data Sightings { machines: Set<Text> = Set(), versions: Set<Text> = Set() }
 
 // What the files have said of one machine so far.

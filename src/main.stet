@@ -4,6 +4,7 @@ import io
 import system
 import time { Date }
 import zone
+import ./export
 import ./fleet { Fleet }
 import ./grouping { MinMachines }
 import ./policy { Policy }
@@ -17,7 +18,8 @@ data Options {
   on: Date?,  // judge exceptions as of this day, such as 2027-03-31, and not today
   min_machines: MinMachines = 3,  // the fewest machines that make a group
   machine: Text?,  // show this machine's build, differences and inventory
-}
+  json: Bool,  // print the whole report as JSON
+} where not json or machine is none, "--json and --machine can't be used together"
 
 Options is cli.Cli {
   folder as "FOLDER", on as "--on DATE", machine as "--machine NAME"
@@ -54,7 +56,7 @@ fn run(options: Options) -> Text {
     return report.one_machine(name, found, defined.suites) else fail UnknownMachine { name }
   }
 
-  report.whole_fleet(found, defined)
+  if options.json { export.to_json(found, defined) } else { report.whole_fleet(found, defined) }
 }
 
 fn report_error(exit_code: u8, message: Str) -> u8 {

@@ -1,4 +1,5 @@
 // These tests run the real main on a simulated machine.
+import json
 import server/scenarios { CommandResult, run_command, start_command, write_file }
 
 const files: List<(Text, Text)> = [
@@ -123,6 +124,25 @@ test "--machine shows how one machine adds up" with scenarios {
     expect run_command("in --on 2027-01-07 --machine c") == CommandResult { stdout: expected }
     expect run_command("in --machine E").stdout == "E wasn't compared: it isn't in the inventory\n"
     expect run_command("in --machine F") == refusal(`there's no machine called "F"`)
+  })
+}
+
+test "--json gives each machine's differences, and where they're filed" with scenarios {
+  with_tool(() => {
+    grant("C,missing,Word,,2027-06-30,\nC,extra,Java 8,,2026-12-31,")
+    document = json.parse(run_command("in --on 2027-01-07 --json").stdout)
+    expect document.at("builds").json() == `{"Sales":["Java 17","Word"]}`
+    expect document.at("groups").item(0).at("machines").json() == `["A","B","C"]`
+    expect document.at("not_compared").item(0).at("name").text() == "E"
+
+    machine = document.at("machines").item(2)
+    expect machine.at("group_differences").item(1).json()
+      == `{"change":"extra","name":"Java 8","recognized":true,"group":1,`
+        + `"exception_ended":"2026-12-31"}`
+    expect machine.at("individual_differences").json()
+      == `[{"change":"extra","name":"MS Word Viewer","recognized":false},`
+        + `{"change":"missing","name":"Word","recognized":true,"excused_until":"2027-06-30"}]`
+    expect run_command("in --json --machine C").exit_code == 2
   })
 }
 

@@ -1,7 +1,6 @@
 // The report that support staff read.
 import unicode
 import ./account { Account }
-import ./fleet { Gap }
 import ./grouping { Group }
 import ./history
 import ./policy { Policy }
@@ -21,7 +20,7 @@ pub fn whole_fleet(found: Survey, defined: Policy) -> Text {
 
   unusual_lines = unusual.flat_map(each => machine_lines(each, each.unexplained(), known))
   excused_lines = found.accounts.flat_map(each => machine_lines(each, excused(each), known))
-  skipped_lines = found.skipped.map(each => "{each.name}: {gap_text(each.gap)}")
+  skipped_lines = found.skipped.map(each => "{each.name}: {each.gap.reason()}")
   paragraphs.push(section("Unusual machines", unusual_lines))
   paragraphs.push(section("Excused by exceptions", excused_lines))
   paragraphs.push(section("Unrecognized products", unrecognized_lines(found)))
@@ -40,7 +39,7 @@ pub fn one_machine(name: Str, found: Survey, known: [Suite]) -> Text? {
   skipped = try found.skipped.first_where(each => unicode.name_key(each.name) == key)
   strangers = found.unrecognized.filter((_, seen) => seen.machines.has(skipped.name))
   page([
-    ["{skipped.name} wasn't compared: {gap_text(skipped.gap)}"],
+    ["{skipped.name} wasn't compared: {skipped.gap.reason()}"],
     section("Unrecognized products", strangers.keys().sorted().map(each => "\"{each}\"")),
   ])
 }
@@ -162,12 +161,4 @@ fn unrecognized_lines(found: Survey) -> List<Text> {
     if seen.versions.is_empty() { return line }
     "{line}, version {seen.versions.keys().sorted().join(", ")}"
   })
-}
-
-fn gap_text(gap: Gap) -> Text {
-  match gap {
-    :no_role => "it has no role"
-    :no_build(role) => "its role, {role}, has no build"
-    :no_inventory => "it isn't in the inventory"
-  }
 }
