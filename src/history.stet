@@ -14,6 +14,8 @@ pub type History =
   | other_build(role: Text)
   | added_build(role: Text)
   | incomplete_suite(name: Text)
+  | not_installed
+  | added
   | unknown
 
 pub fn History.title(self) -> Text {
@@ -24,6 +26,8 @@ pub fn History.title(self) -> Text {
     :other_build(role) => "the {role} build in place of their own"
     :added_build(role) => "the {role} build on top of their own"
     :incomplete_suite(name) => "an incomplete {name}"
+    :not_installed => "approved software that was removed or never arrived"
+    :added => "software added outside the build"
     :unknown => "cause unknown"
   }
 }
@@ -46,14 +50,19 @@ pub fn guess(group: Group, accounts: [Account], defined: Policy) -> History {
     if 2 * count > group.members.size { return history }
   }
 
-  :unknown
+  plain_guess(group.differences)
+}
+
+fn plain_guess(differences: [Difference]) -> History {
+  if differences.all(each => each.change == :missing) { return :not_installed }
+  if differences.all(each => each.change == :extra) { :added } else { :unknown }
 }
 
 fn guess_from_build(differences: [Difference], build: Set<Software>, defined: Policy) -> History {
   upgrade(differences, build)
     else other_build(differences, build, defined.builds.values())
     else incomplete_suite(differences, build, defined)
-    else :unknown
+    else plain_guess(differences)
 }
 
 fn is_most(part: Int, whole: Int) -> Bool { part > 0 and 4 * part >= 3 * whole }

@@ -25,11 +25,15 @@ test "a group's differences suggest its history" {
   expect title_for(differences(changes)) == title
 }
 
-test "weak evidence suggests nothing" {
-  changes = each("+SAP", "-CRM, -Java 17", "-Word, -Excel", "+Java 8, +Tetris", "+Word 97")
-  expect title_for(differences(changes)) == "cause unknown"
+test "weak evidence gets only a plain description" {
+  expect title_for(differences(each("+SAP", "+Java 8, +Tetris", "+Word 97")))
+    == "software added outside the build"
+  expect title_for(differences(each("-CRM, -Java 17", "-Word, -Excel")))
+    == "approved software that was removed or never arrived"
+  expect title_for(differences("-CRM, +Tetris")) == "cause unknown"
 }
 
 test "an unrecognized name isn't taken for an old version" {
-  expect title_for([software.extra(software.unrecognized("Java 8"))]) == "cause unknown"
+  expect title_for([software.extra(software.unrecognized("Java 8"))])
+    == "software added outside the build"
 }

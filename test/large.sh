@@ -49,7 +49,7 @@ sed -n 's/^Group [0-9]*: //p' report > histories
 diff - histories <<'END'
 an unfinished upgrade
 the Role 2 build in place of their own
-cause unknown
+approved software that was removed or never arrived
 the Role 3 build on top of their own
-cause unknown
+software added outside the build
 END
