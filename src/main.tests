@@ -41,7 +41,7 @@ test "the report has the groups, and then the unusual machines" with scenarios {
   expected = """
     Workstations against their builds on 2027-01-07
       4 machines: 1 as approved, 2 explained by groups, 1 unusual
-      8 differences: 6 in 1 group, 2 individual (0 excused)
+      8 differences: 6 in groups, 0 excused, 2 unexplained
       1 other machine not compared
 
       Group  Machines  Differences  Likely history
@@ -79,7 +79,7 @@ test "an exception keeps a machine out of a group until it expires" with scenari
 
     next_day = run_command("in --on 2027-01-08").stdout
     expect next_day.contains("Machines: A, B, C\n  Exception expired on: A\n")
-    expect next_day.contains("1 as approved") and next_day.contains("(0 excused)")
+    expect next_day.contains("1 as approved") and next_day.contains(", 0 excused")
 
     ungrouped = run_command("in --on 2027-01-08 --min-machines 4").stdout
     expect ungrouped.contains("3 unusual") and ungrouped.contains("Unusual machines\n  C (Sales)")

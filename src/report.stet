@@ -85,10 +85,16 @@ fn summary(found: Survey, unusual: Int) -> List<Text> {
   allowed = found.accounts.sum(each => excused(each).size)
 
   var lines: List<Text> = [
-    "{compared.with_noun("machine", "machines")}: {approved} as approved, "
-      + "{compared - approved - unusual} explained by groups, {unusual} unusual",
-    "{(grouped + individual).with_noun("difference", "differences")}: {grouped} in "
-      + "{found.groups.size.with_noun("group", "groups")}, {individual} individual ({allowed} excused)",
+    breakdown(compared.with_noun("machine", "machines"), [
+      (approved, "as approved"),
+      (compared - approved - unusual, "explained by groups"),
+      (unusual, "unusual"),
+    ]),
+    breakdown((grouped + individual).with_noun("difference", "differences"), [
+      (grouped, "in groups"),
+      (allowed, "excused"),
+      (individual - allowed, "unexplained"),
+    ]),
   ]
   if not found.skipped.is_empty() {
     lines.push("{found.skipped.size.with_noun("other machine", "other machines")} not compared")
@@ -97,11 +103,21 @@ fn summary(found: Survey, unusual: Int) -> List<Text> {
   section("Workstations against their builds on {found.today}", lines)
 }
 
+fn breakdown(total: Str, parts: [(Int, Str)]) -> Text {
+  counts = parts.map(((count, label)) => "{count.with_commas()} {label}")
+  "{total}: {counts.join(", ")}"
+}
+
 fn overview(groups: [Group], titles: [Text]) -> List<Text> {
   if groups.is_empty() { return [] }
   var rows: List<List<Text>> = [["Group", "Machines", "Differences", "Likely history"]]
   for at, group in groups {
-    rows.push(["{at + 1}", "{group.members.size}", "{group.differences.size}", titles[at]])
+    rows.push([
+      "{at + 1}",
+      group.members.size.with_commas(),
+      "{group.differences.size}",
+      titles[at],
+    ])
   }
 
   unicode.format_table(rows, [:right, :right, :right]).lines().map(line => "  {line}")
