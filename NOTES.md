@@ -19,3 +19,22 @@
    similar approved one.
 5. A suite is only reported when all of its components are.
 6. The same data gives the same groups, in whatever order its rows come.
+
+## Other rules
+- Machines and roles are matched in any case. Products and suites have to be spelled in the other
+  files just as they're defined, and one that isn't defined is an error.
+- A catalog in which one name could mean two products is refused. So is a suite with a product's
+  name, a machine with two roles, and an exception that has no end or ends before it begins.
+- A machine with no role, no build for its role or no inventory rows is listed as not compared. Its
+  unrecognized products are still shown.
+- An inventory row with neither a name nor a version only says that the machine was inventoried.
+- A product that a machine lists twice counts once.
+- Each spelling of an unrecognized name is its own item, whatever its versions. No exception can
+  excuse it until it's in the catalog.
+- An exception for a suite covers each of its components separately.
+- A machine whose differences are all excused counts as approved.
+- An exception that matches no difference isn't reported.
+- The plain report writes an invisible or control character as <U+200B>. The JSON has the name as it is.
+- A group's likely history is a guess. It takes two products for versions of one if their catalog
+  names differ only in numbers.
+- Without --on, the day is today in the local time zone.
