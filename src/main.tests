@@ -146,6 +146,156 @@ test "--json gives each machine's differences, and where they're filed" with sce
   })
 }
 
+// Reports on machines WS-1, WS-2 and so on, which each have one of the `installed` names and
+// versions. Their build is the product of the catalog's first row.
+fn report_on(catalog: [Str], installed: [Str]) -> CommandResult {
+  var machines = "machine,role\n", inventory = "machine,name,version\n"
+  for at, row in installed {
+    machines.add("WS-{at + 1},Sales\n")
+    inventory.add("WS-{at + 1},{row}\n")
+  }
+
+  write_file("in/catalog.csv", "product,name,version\n{catalog.join("\n")}")
+  write_file("in/builds.csv", "role,product\nSales,{catalog[0].cut(',').0}")
+  write_file("in/machines.csv", machines)
+  write_file("in/inventory.csv", inventory)
+  run_command("in --on 2027-01-07")
+}
+
+test "a second tag doesn't pass a 32-bit product off as the approved one" with scenarios {
+  catalog = ["Firefox,Mozilla Firefox,", "Firefox 32-bit,Mozilla Firefox (x86),"]
+  installed = ["Mozilla Firefox (x86 en-US),", "Mozilla Firefox (x64 en-US),"]
+  expected = """
+    Workstations against their builds on 2027-01-07
+      2 machines: 1 as approved, 0 explained by groups, 1 unusual
+      2 differences: 0 in groups, 0 excused, 2 unexplained
+
+    Unusual machines
+      WS-1 (Sales)
+        missing  Firefox
+        extra    Firefox 32-bit
+
+    """
+  with_tool(() => {
+    expect report_on(catalog, installed) == CommandResult { stdout: expected }
+  })
+}
+
+test "further tags don't hide an approved product" with scenarios {
+  catalog = ["Firefox,Mozilla Firefox (x64),"]
+  installed = ["Mozilla Firefox (x64 en-US),", "Mozilla Firefox - de-DE (x64),"]
+  expected = """
+    Workstations against their builds on 2027-01-07
+      2 machines: 2 as approved, 0 explained by groups, 0 unusual
+      0 differences: 0 in groups, 0 excused, 0 unexplained
+
+    """
+  with_tool(() => {
+    expect report_on(catalog, installed) == CommandResult { stdout: expected }
+  })
+}
+
+test "tags aren't synonyms" with scenarios {
+  catalog = ["Notepad++,Notepad++ (x64),"]
+  installed = ["Notepad++ (64-bit x64),", "Notepad++ (64-bit),"]
+  expected = """
+    Workstations against their builds on 2027-01-07
+      2 machines: 1 as approved, 0 explained by groups, 1 unusual
+      2 differences: 0 in groups, 0 excused, 2 unexplained
+
+    Unusual machines
+      WS-2 (Sales)
+        missing  Notepad++
+        extra    "Notepad++ (64-bit)" (unrecognized)
+
+    Unrecognized products
+      "Notepad++ (64-bit)" on 1 machine
+
+    """
+  with_tool(() => {
+    expect report_on(catalog, installed) == CommandResult { stdout: expected }
+  })
+}
+
+test "a name that ties between products is shown as unrecognized" with scenarios {
+  catalog = [
+    "Firefox,Mozilla Firefox,",
+    "Firefox 32-bit,Mozilla Firefox (x86),",
+    "German Firefox,Mozilla Firefox (de-DE),",
+  ]
+  installed = ["Mozilla Firefox (x86 de-DE),", "Mozilla Firefox (x64 de-DE),"]
+  expected = """
+    Workstations against their builds on 2027-01-07
+      2 machines: 0 as approved, 0 explained by groups, 2 unusual
+      4 differences: 0 in groups, 0 excused, 4 unexplained
+
+    Unusual machines
+      WS-1 (Sales)
+        missing  Firefox
+        extra    "Mozilla Firefox (x86 de-DE)" (unrecognized)
+      WS-2 (Sales)
+        missing  Firefox
+        extra    German Firefox
+
+    Unrecognized products
+      "Mozilla Firefox (x86 de-DE)" on 1 machine
+
+    """
+  with_tool(() => {
+    expect report_on(catalog, installed) == CommandResult { stdout: expected }
+  })
+}
+
+test "the row with more tags wins, wherever they stand in the name" with scenarios {
+  catalog = ["Firefox,Mozilla Firefox # (x64),", "German Firefox,Mozilla Firefox # (x64 de-DE),"]
+  installed = [
+    "Mozilla Firefox (de-DE) 128.0 (64-bit x64),",
+    "Mozilla Firefox x64 128.0 (x64 en-US),",
+  ]
+  expected = """
+    Workstations against their builds on 2027-01-07
+      2 machines: 1 as approved, 0 explained by groups, 1 unusual
+      2 differences: 0 in groups, 0 excused, 2 unexplained
+
+    Unusual machines
+      WS-1 (Sales)
+        missing  Firefox
+        extra    German Firefox
+
+    """
+  with_tool(() => {
+    expect report_on(catalog, installed) == CommandResult { stdout: expected }
+  })
+}
+
+test "a row with more tags only wins if its version fits" with scenarios {
+  catalog = ["Firefox,Mozilla Firefox,", "Old Firefox,Mozilla Firefox (x86),115"]
+  installed = ["Mozilla Firefox (x86 en-US),115.3", "Mozilla Firefox (x86 en-US),128.0"]
+  expected = """
+    Workstations against their builds on 2027-01-07
+      2 machines: 1 as approved, 0 explained by groups, 1 unusual
+      2 differences: 0 in groups, 0 excused, 2 unexplained
+
+    Unusual machines
+      WS-1 (Sales)
+        missing  Firefox
+        extra    Old Firefox
+
+    """
+  with_tool(() => {
+    expect report_on(catalog, installed) == CommandResult { stdout: expected }
+  })
+}
+
+test "two products can't have the same tags in another order" with scenarios {
+  catalog = ["Firefox,Mozilla Firefox (x64 en-US),", "Other,Mozilla Firefox (en-US x64),"]
+  installed = ["Mozilla Firefox (x64 en-US),"]
+  clash = `"Mozilla Firefox (en-US x64)" could mean either "Other" or "Firefox"`
+  with_tool(() => {
+    expect report_on(catalog, installed) == refusal("catalog.csv, line 3: {clash}")
+  })
+}
+
 test "without --on, the date is today's" with scenarios {
   with_tool(() => {
     expect run_command("in").stdout.contains("on {time.date(Clock.now())}\n")
