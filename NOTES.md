@@ -19,18 +19,23 @@
    similar approved one.
 5. A suite is only reported when all of its components are.
 6. The same data gives the same groups, in whatever order its rows come.
+7. A name is only taken for a product if it has every tag of one of that product's rows, and no row
+   that fits has those tags and more.
+8. Adding to a recognized name a tag that no catalog row has never changes its product.
+9. The order of the catalog's rows never changes what a name means.
 
 ## Other rules
 - Machines and roles are matched in any case. Products and suites have to be spelled in the other
   files just as they're defined, and one that isn't defined is an error.
-- A catalog in which one name could mean two products is refused. So is a suite with a product's
-  name, a machine with two roles, and an exception that has no end or ends before it begins.
+- A suite with a product's name is refused. So is a machine with two roles, and an exception that has
+  no end or ends before it begins.
+- A catalog name may be nothing but tags, and then fits only names that are nothing but tags.
 - A machine with no role, no build for its role or no inventory rows is listed as not compared. Its
   unrecognized products are still shown.
 - An inventory row with neither a name nor a version only says that the machine was inventoried.
 - A product that a machine lists twice counts once.
 - Each spelling of an unrecognized name is its own item, whatever its versions. No exception can
-  excuse it until it's in the catalog.
+  excuse it until the catalog gives it one product.
 - An exception for a suite covers each of its components separately.
 - A machine whose differences are all excused counts as approved.
 - An exception that matches no difference isn't reported.

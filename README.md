@@ -27,10 +27,26 @@ The folder holds UTF-8 CSV files with headers, as [example/](example) does. Othe
 An exception counts from `from`, which may be blank, through `until`. Write dates as 2027-03-31.
 
 **Names** have to match the catalog word for word. Case, spacing, trademark signs, parentheses,
-commas and lone dashes don't count. Nor do tags such as `x64` and `en-US`, unless the catalog's name
-has them. In the catalog, `#` stands for any version number, and `3.12.#` for any in that series. A
-`version` of `6` asks for 6 or 6.anything in the inventory's version column, and a blank one takes
-any. Whatever else is installed is shown as unrecognized, in quotes, under its original name.
+commas and lone dashes don't count. In the catalog, `#` stands for any version number, and `3.12.#`
+for any in that series. A `version` of `6` asks for 6 or 6.anything in the inventory's version
+column, and a blank one takes any. Whatever else is installed is shown as unrecognized, in quotes,
+under its original name.
+
+**Tags** such as `x64` and `en-US` are matched apart from the other words. A catalog row fits only a
+name that has all of the row's tags. Their place, order and repetition don't count, nor do further
+tags, and `x64` isn't `64-bit`. A row that fits gives way to another that fits and has all of its
+tags and more. If the rows that remain are all for one product, that product wins. If they're for
+several, it's a tie, and the name is unrecognized. Say that `Firefox`, `Firefox (x86)` and
+`Firefox (de-DE)` are the rows of three products:
+
+| The inventory's name | The row that wins |
+|-|-|
+| `Firefox (x64 en-US)` | `Firefox` |
+| `Firefox (x86 en-US)` | `Firefox (x86)` |
+| `Firefox (x86 de-DE)` | none: it's a tie, which a row with both tags would settle |
+
+Two rows for different products are refused if they have the same tags, and one name and version
+could fit both. The order of the rows never changes what a name means.
 
 **Groups.** A machine joins a group if it has three quarters of the group's differences, and may be
 in several. Where the report says "but not", that difference isn't counted in this group for those

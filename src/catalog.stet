@@ -1,84 +1,102 @@
 // The catalog says which of the inventory's names stand for which product.
-import ./names
+import ./names { Name }
 import ./software { Software }
 
 // A word of a spelling. `#` is the series of all numbers, and `3.12.#` is the series 3.12.
 type Word = exact(Text) | series(Text)
 
 // One way that a product appears in the inventory. `series` is for the inventory's version column.
-data Spelling { product: Text, words: List<Word>, series: Text }
+data Spelling { product: Text, words: List<Word>, tags: Set<Text>, series: Text }
+
+type ByTags = Map<List<Text>, List<Spelling>>  // The key is the spellings' tags, sorted.
 
 pub type Catalog {
   pub readonly products: Set<Text> = Set(),
-  // A name is only tried against the spellings that have its shape.
-  by_shape: Map<List<Text>, List<Spelling>> = Map(),
+  // A name is only tried against the spellings that have its shape and no tag that it lacks.
+  by_shape: Map<List<Text>, ByTags> = Map(),
 }
 
 pub type BadSpelling = no_words | bad_version | clashes_with(product: Text)
 
 pub fn Catalog.new() -> Catalog { Catalog {} }
 
-// Adds a spelling. It's refused if some name could fit both it and another product's, so that the
-// order of the catalog never decides what a name means.
+// Adds a spelling. It's refused if another product's has the same tags and some name could fit
+// both.
 pub fn Catalog.add(edit self, product: Str, name: Str, series: Str = "") {
-  words = names.words(name)
-  if words.is_empty() { fail BadSpelling.no_words }
+  Name { words, tags } = Name(name)
+  if words.is_empty() and tags.is_empty() { fail BadSpelling.no_words }
   if not series.is_empty() and not names.is_number(series) { fail BadSpelling.bad_version }
 
-  spelling = Spelling { product, words: words.map(word => read_word(word)), series }
-  edit alike = @by_shape.get_or_insert(shape(words), [])
+  spelling = Spelling { product, words: words.map(word => read_word(word)), tags, series }
+  edit alike = @by_shape.get_or_insert(shape(words), Map()).get_or_insert(tags.keys().sorted(), [])
   for other in alike {
-    if other.product != product and other.overlaps(spelling) {
-      fail BadSpelling.clashes_with(other.product)
-    }
+    if other.clashes_with(spelling) { fail BadSpelling.clashes_with(other.product) }
   }
 
   alike.push(spelling)
   @products.add(product)
 }
 
-// Normalizes one row of the inventory. The name is first tried with its packaging, so that a
-// catalog can tell a 32-bit product from a 64-bit one.
+// Normalizes one row of the inventory.
 pub fn Catalog.identify(self, name: Str, version: Str = "") -> Software {
   // What isn't recognized keeps its original name.
   claim result.is_recognized or result.name == name
 
-  // A name is only taken for a product if it fits one of that product's spellings word for word.
-  claim if result.is_recognized {
-    @spells(result.name, names.words(name), version)
-      or @spells(result.name, names.without_packaging(names.words(name)), version)
-  }
+  // A name is only taken for a product if it fits one of that product's spellings.
+  claim if result.is_recognized { @spells(result.name, Name(name), version) }
 
-  words = names.words(name)
-  found = @find(words, version) else @find(names.without_packaging(words), version)
+  found = @find(Name(name), version)
   if found is some(product) { software.product(product) } else { software.unrecognized(name) }
 }
 
-spec fn Catalog.spells(self, product: Str, words: [Text], version: Str) -> Bool {
-  any _, spellings in @by_shape {
-    any spelling in spellings {
-      spelling.product == product and spelling.fits(words, version)
+spec fn Catalog.spells(self, product: Str, name: Name, version: Str) -> Bool {
+  any _, by_tags in @by_shape {
+    any _, alike in by_tags {
+      any spelling in alike { spelling.product == product and spelling.fits(name, version) }
     }
   }
 }
 
-fn Catalog.find(self, words: [Text], version: Str) -> Text? {
-  claim if result is some(product) { @spells(product, words, version) }
+// Returns none if no spelling fits, or if several products tie.
+fn Catalog.find(self, name: Name, version: Str) -> Text? {
+  claim if result is some(product) { @spells(product, name, version) }
 
-  alike = try @by_shape.get(shape(words))
-  alike.first_where(spelling => spelling.fits(words, version))?.product
+  fitting = @fitting(name, version)
+  remaining = fitting.filter(spelling => not fitting.any(other => spelling.gives_way_to(other)))
+  first = try remaining.first()
+  if remaining.all(spelling => spelling.product == first.product) { first.product } else { none }
 }
 
-fn Spelling.fits(self, words: [Text], version: Str) -> Bool {
-  words.size == @words.size
+fn Catalog.fitting(self, name: Name, version: Str) -> List<Spelling> {
+  claim every spelling in result { @spells(spelling.product, name, version) }
+
+  by_tags = @by_shape.get(shape(name.words)) else return []
+  var found = List<Spelling>()
+  for tags, alike in by_tags {
+    if not tags.all(tag => name.tags.has(tag)) { continue }
+    found += alike.filter(spelling => spelling.fits(name, version))
+  }
+
+  found
+}
+
+fn Spelling.fits(self, name: Name, version: Str) -> Bool {
+  name.words.size == @words.size
     and names.is_in_series(version, @series)
-    and every at in 0..words.size { @words[at].fits(words[at]) }
+    and every at in 0..@words.size { @words[at].fits(name.words[at]) }
+    and name.tags.has_all(@tags)
 }
 
-fn Spelling.overlaps(self, other: Spelling) -> Bool {
-  other.words.size == @words.size
+fn Spelling.gives_way_to(self, other: Spelling) -> Bool {
+  other.tags.has_all(@tags) and not @tags.has_all(other.tags)
+}
+
+fn Spelling.clashes_with(self, other: Spelling) -> Bool {
+  other.product != @product
+    and other.words.size == @words.size
     and series_overlap(@series, other.series)
     and every at in 0..@words.size { @words[at].overlaps(other.words[at]) }
+    and other.tags == @tags
 }
 
 fn Word.fits(self, word: Str) -> Bool {

@@ -80,7 +80,7 @@ fn Records.read_roles(edit self, given: Sheet) {
   })
 }
 
-// Returns the names that the catalog doesn't have.
+// Returns the names that the catalog doesn't recognize.
 fn Records.read_inventory(edit self, given: Sheet, policy: Policy) -> Map<Text, Sightings> {
   var unrecognized = Map<Text, Sightings>()
   var identified = Map<(Text, Text), Software>()  // Most rows repeat a name and a version.

@@ -20,9 +20,16 @@ pub fn words(name: Str) -> List<Text> {
   unicode.words(tidy).filter(word => not dashes.has(word)).map(word => copy word)
 }
 
-// Drops the words that only say which processor or language an installer was for.
-pub fn without_packaging(name: [Text]) -> List<Text> {
-  name.filter(word => not packaging.has(word))
+// A tidied name. Its tags only say which processor or language an installer was for, so they're
+// kept apart from its other words, and have no place or order.
+pub data Name { words: List<Text>, tags: Set<Text> }
+
+pub fn Name.new(written: Str) -> Name {
+  tidy = words(written)
+  Name {
+    words: tidy.filter(word => not packaging.has(word)),
+    tags: Set.of(tidy.filter(word => packaging.has(word))),
+  }
 }
 
 // Whether this is a version number, such as 8 or 3.12.1.

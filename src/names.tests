@@ -8,9 +8,9 @@ test "punctuation that tells products apart is kept" {
   expect words("Visual C# .NET") == ["visual", "c#", ".net"]
 }
 
-test "packaging is dropped, and words that only look like it are kept" {
-  expect without_packaging(words("Firefox (x64 en-US)")) == ["firefox"]
-  expect without_packaging(words("Wi-Fi x64dbg")) == ["wi-fi", "x64dbg"]
+test "tags are set apart, and words that only look like them are kept" {
+  expect Name("Firefox (x64 en-US)") == Name { words: ["firefox"], tags: Set.of(["x64", "en-us"]) }
+  expect Name("Wi-Fi x64dbg") == Name { words: ["wi-fi", "x64dbg"], tags: Set() }
 }
 
 test "a number is digits, with single dots between them" {
