@@ -59,8 +59,11 @@ Proved, for every input:
   inventory. No difference is made up or counted twice.
 - A difference is excused just when one of the machine's exceptions is for that change and is in
   force that day. So an expired one excuses nothing.
-- A name that isn't recognized keeps its original spelling, and a name is only taken for a product if
-  it fits one of that product's spellings. What counts as fitting is only tested.
+- A name that isn't recognized keeps its original spelling.
+- A name is only taken for a product if it fits one of that product's rows and has all of its tags,
+  and no row that fits has those tags and more. It's recognized just when there are such rows for one
+  product alone. Splitting a name into words and tags, and what else counts as fitting, are only
+  tested.
 - A suite is only recognized when all of its components are there, and folding components into
   suites loses and adds nothing.
 

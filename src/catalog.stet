@@ -15,6 +15,14 @@ pub type Catalog {
   // A name is only tried against the spellings that have its shape and no tag that it lacks.
   by_shape: Map<List<Text>, ByTags> = Map(),
 }
+  // The index never hides a spelling from a name that fits it.
+  claim every key, by_tags in @by_shape {
+    every tags, alike in by_tags {
+      every spelling in alike {
+        spelling.shape() == key and every tag in tags { spelling.tags.has(tag) }
+      }
+    }
+  }
 
 pub type BadSpelling = no_words | bad_version | clashes_with(product: Text)
 
@@ -28,7 +36,8 @@ pub fn Catalog.add(edit self, product: Str, name: Str, series: Str = "") {
   if not series.is_empty() and not names.is_number(series) { fail BadSpelling.bad_version }
 
   spelling = Spelling { product, words: words.map(word => read_word(word)), tags, series }
-  edit alike = @by_shape.get_or_insert(shape(words), Map()).get_or_insert(tags.keys().sorted(), [])
+  edit by_tags = @by_shape.get_or_insert(spelling.shape(), Map())
+  edit alike = by_tags.get_or_insert(tags.keys().sorted(), [])
   for other in alike {
     if other.clashes_with(spelling) { fail BadSpelling.clashes_with(other.product) }
   }
@@ -42,37 +51,88 @@ pub fn Catalog.identify(self, name: Str, version: Str = "") -> Software {
   // What isn't recognized keeps its original name.
   claim result.is_recognized or result.name == name
 
-  // A name is only taken for a product if it fits one of that product's spellings.
-  claim if result.is_recognized { @spells(result.name, Name(name), version) }
+  // A name is only taken for a product if it fits one of that product's spellings and has all of
+  // its tags, and no spelling that fits has those tags and more.
+  claim if result.is_recognized {
+    any spelling: Spelling {
+      spelling.product == result.name and @remains(spelling, Name(name), version)
+    }
+  }
+
+  // Nor is it taken for a product that ties with another.
+  claim every spelling: Spelling {
+    if result.is_recognized and @remains(spelling, Name(name), version) {
+      spelling.product == result.name
+    }
+  }
+
+  // If a spelling remains, only a tie leaves the name unrecognized.
+  claim every spelling: Spelling {
+    if not result.is_recognized and @remains(spelling, Name(name), version) {
+      any other: Spelling {
+        other.product != spelling.product and @remains(other, Name(name), version)
+      }
+    }
+  }
 
   found = @find(Name(name), version)
   if found is some(product) { software.product(product) } else { software.unrecognized(name) }
 }
 
-spec fn Catalog.spells(self, product: Str, name: Name, version: Str) -> Bool {
+spec fn Catalog.has(self, spelling: Spelling) -> Bool {
   any _, by_tags in @by_shape {
-    any _, alike in by_tags {
-      any spelling in alike { spelling.product == product and spelling.fits(name, version) }
-    }
+    any _, alike in by_tags { is_among(spelling, alike) }
   }
+}
+
+spec fn is_among(spelling: Spelling, spellings: [Spelling]) -> Bool {
+  any each in spellings { identical(each, spelling) }
+}
+
+// Whether this spelling fits the name, and no other that fits has its tags and more.
+spec fn Catalog.remains(self, spelling: Spelling, name: Name, version: Str) -> Bool {
+  @has(spelling)
+    and spelling.fits(name, version)
+    and name.tags.has_all(spelling.tags)
+    and every other: Spelling {
+      if @has(other) and other.fits(name, version) and other.tags.has_all(spelling.tags) {
+        spelling.tags.has_all(other.tags)
+      }
+    }
 }
 
 // Returns none if no spelling fits, or if several products tie.
 fn Catalog.find(self, name: Name, version: Str) -> Text? {
-  claim if result is some(product) { @spells(product, name, version) }
-
   fitting = @fitting(name, version)
   remaining = fitting.filter(spelling => not fitting.any(other => spelling.gives_way_to(other)))
+  prove every spelling in remaining { @remains(spelling, name, version) }
+  prove every spelling: Spelling {
+    if @remains(spelling, name, version) { is_among(spelling, remaining) }
+  }
+
   first = try remaining.first()
   if remaining.all(spelling => spelling.product == first.product) { first.product } else { none }
 }
 
 fn Catalog.fitting(self, name: Name, version: Str) -> List<Spelling> {
-  claim every spelling in result { @spells(spelling.product, name, version) }
+  claim every spelling in result { @has(spelling) and spelling.fits(name, version) }
+  claim every spelling: Spelling {
+    if @has(spelling) and spelling.fits(name, version) { is_among(spelling, result) }
+  }
+
+  prove every spelling: Spelling {
+    if spelling.fits(name, version) { spelling.shape() == shape(name.words) }
+  }
 
   by_tags = @by_shape.get(shape(name.words)) else return []
   var found = List<Spelling>()
   for tags, alike in by_tags {
+    invariant every key, tried in by_tags {
+      every spelling in tried {
+        if not _rest.has(key) and spelling.fits(name, version) { is_among(spelling, found) }
+      }
+    }
+
     if not tags.all(tag => name.tags.has(tag)) { continue }
     found += alike.filter(spelling => spelling.fits(name, version))
   }
@@ -122,7 +182,14 @@ fn read_word(word: Str) -> Word {
   :exact(word)
 }
 
-// The words with every number, and every pattern for one, blanked out.
-fn shape(words: [Text]) -> List<Text> {
-  words.map(word => if names.is_number(word.trim_suffix(".#")) { "#" } else { copy word })
+// A name's words, with every number blanked out.
+fn shape(words: [Text]) -> List<Text> { words.map(word => blank_number(word)) }
+
+// The shape of the names that this fits.
+fn Spelling.shape(self) -> List<Text> {
+  @words.map(word => if word is :exact(text) { blank_number(text) } else { "#" })
+}
+
+fn blank_number(word: Str) -> Text {
+  if names.is_number(word) { "#" } else { word }
 }
