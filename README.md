@@ -62,8 +62,9 @@ Proved, for every input:
 - A name that isn't recognized keeps its original spelling.
 - A name is only taken for a product if it fits one of that product's rows and has all of its tags,
   and no row that fits has those tags and more. It's recognized just when there are such rows for one
-  product alone. Splitting a name into words and tags, and what else counts as fitting, are only
-  tested.
+  product alone. Neither the order of the rows, nor a further tag that no row has, changes its
+  product. Loading the rows, refusing those that clash, splitting a name into words and tags, and
+  matching words and versions are only tested.
 - A suite is only recognized when all of its components are there, and folding components into
   suites loses and adds nothing.
 

@@ -79,6 +79,58 @@ pub fn Catalog.identify(self, name: Str, version: Str = "") -> Software {
   if found is some(product) { software.product(product) } else { software.unrecognized(name) }
 }
 
+// What a name means depends on which spellings the catalog has, and not on their order.
+pub proof fn order_is_ignored(a: Catalog, b: Catalog, name: Str, version: Str) {
+  require every spelling: Spelling { a.has(spelling) == b.has(spelling) }
+
+  claim a.identify(name, version) == b.identify(name, version)
+}
+
+// Adding tags that no spelling has never changes a name's product.
+pub proof fn unused_tags_are_ignored(
+  known: Catalog,
+  name: Str,
+  tagged: Str,
+  added: Set<Text>,
+  version: Str,
+) {
+  require Name(tagged).words == Name(name).words
+  require Name(tagged).tags == Name(name).tags.union(added)
+  require every spelling: Spelling { not (known.has(spelling) and spelling.tags.has_any(added)) }
+  require known.identify(name, version).is_recognized
+
+  claim known.identify(tagged, version) == known.identify(name, version)
+
+  prove every spelling: Spelling {
+    if known.has(spelling) {
+      spelling.fits(Name(tagged), version) == spelling.fits(Name(name), version)
+    }
+  } by {
+    fit_ignores_other_tags(spelling, Name(name), Name(tagged), added, version)
+  }
+
+  prove every spelling: Spelling {
+    known.remains(spelling, Name(tagged), version) == known.remains(spelling, Name(name), version)
+  }
+}
+
+proof fn fit_ignores_other_tags(
+  spelling: Spelling,
+  name: Name,
+  tagged: Name,
+  added: Set<Text>,
+  version: Str,
+) {
+  require tagged.words == name.words, tagged.tags == name.tags.union(added)
+  require not spelling.tags.has_any(added)
+
+  claim spelling.fits(tagged, version) == spelling.fits(name, version)
+
+  prove every tag in spelling.tags { not added.has(tag) }
+  prove every tag in spelling.tags { tagged.tags.has(tag) == name.tags.has(tag) }
+  prove tagged.tags.has_all(spelling.tags) == name.tags.has_all(spelling.tags)
+}
+
 spec fn Catalog.has(self, spelling: Spelling) -> Bool {
   any _, by_tags in @by_shape {
     any _, alike in by_tags { is_among(spelling, alike) }
