@@ -125,10 +125,6 @@ proof fn fit_ignores_other_tags(
   require not spelling.tags.has_any(added)
 
   claim spelling.fits(tagged, version) == spelling.fits(name, version)
-
-  prove every tag in spelling.tags { not added.has(tag) }
-  prove every tag in spelling.tags { tagged.tags.has(tag) == name.tags.has(tag) }
-  prove tagged.tags.has_all(spelling.tags) == name.tags.has_all(spelling.tags)
 }
 
 spec fn Catalog.has(self, spelling: Spelling) -> Bool {
