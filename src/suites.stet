@@ -14,6 +14,20 @@ pub fn condense(items: Set<Software>, known: [Suite]) -> Condensed {
     every component in suite.components { items.has(component) }
   }
 
+  // A suite that's all there is recognized, unless it lies within a larger one that's all there.
+  claim every suite in known {
+    if items.has_all(suite.components) and not gives_way(suite, items, known) {
+      result.suites.has(suite)
+    }
+  }
+
+  claim every suite in result.suites { not gives_way(suite, items, known) }
+
+  // No suite is made up, and none of a recognized suite's components is also listed by itself.
+  claim every suite in result.suites {
+    known.has(suite) and not result.others.has_any(suite.components)
+  }
+
   // Nothing is lost or added.
   claim every item: Software {
     items.has(item)
@@ -26,6 +40,26 @@ pub fn condense(items: Set<Software>, known: [Suite]) -> Condensed {
   Condensed { suites, others }
 }
 
+spec fn gives_way(suite: Suite, items: Set<Software>, known: [Suite]) -> Bool {
+  any other in known {
+    items.has_all(other.components) and lies_within(suite, other)
+  }
+}
+
+spec fn lies_within(suite: Suite, other: Suite) -> Bool {
+  other.components.has_all(suite.components) and not suite.components.has_all(other.components)
+}
+
 fn Suite.surpasses(self, other: Suite) -> Bool {
+  claim result == lies_within(other, self)
+
+  proof subset_size(other.components, @components)
   @components.size > other.components.size and @components.has_all(other.components)
+}
+
+proof fn subset_size(part: Set<Software>, whole: Set<Software>) {
+  claim if whole.has_all(part) { (part.size < whole.size) == not part.has_all(whole) }
+
+  if whole.has_all(part) { pigeonhole(part.keys(), item => item, whole.keys()) }
+  if part.has_all(whole) { pigeonhole(whole.keys(), item => item, part.keys()) }
 }
