@@ -36,11 +36,26 @@ spec fn Account.lists(self, difference: Difference) -> Bool {
   @grouped.has(difference) or @individual.has(difference)
 }
 
-spec fn Machine.really_has(self, difference: Difference) -> Bool {
+pub spec fn Machine.really_has(self, difference: Difference) -> Bool {
   match difference.change {
     :missing => @build.has(difference.software) and not @installed.has(difference.software)
     :extra => @installed.has(difference.software) and not @build.has(difference.software)
   }
+}
+
+pub spec fn Machine.is_excused(self, difference: Difference, today: Date) -> Bool {
+  any exception in @granted {
+    exception.allows == difference
+      and not (exception.until < today)
+      and not (exception.from is some(first) and today < first)
+  }
+}
+
+// Whether the machine has this difference, and neither a group nor an exception accounts for it.
+pub spec fn Account.leaves_open(self, difference: Difference) -> Bool {
+  @machine.really_has(difference)
+    and not @grouped.has(difference)
+    and not @machine.is_excused(difference, @today)
 }
 
 // Compares a machine with its build. Every difference starts as an individual one.
@@ -53,11 +68,15 @@ pub fn Account.new(take machine: Machine, today: Date) -> Account {
 }
 
 pub fn Account.standing(self, difference: Difference) -> Standing {
+  claim (result is :excused(_)) == @machine.is_excused(difference, @today)
+
   exceptions.standing(difference, @machine.granted, @today)
 }
 
 // The differences that neither a group nor an exception accounts for.
 pub fn Account.unexplained(self) -> Set<Difference> {
+  claim every difference: Difference { result.has(difference) == @leaves_open(difference) }
+
   // A difference whose exceptions have all expired doesn't drop out of sight.
   claim every difference in @individual {
     result.has(difference)

@@ -3,6 +3,7 @@ import time { Date }
 import ./account { Account }
 import ./fleet { Fleet, Sightings, Skipped }
 import ./grouping { Group, MinMachines }
+import ./software { Difference }
 
 // A group's members are positions in `accounts`. Its number is its own position plus one.
 pub data Survey {
@@ -30,6 +31,25 @@ pub fn Survey.new(take given: Fleet, today: Date, min_machines: MinMachines) -> 
 
 // The machines that have something unexplained, starting with those that have most.
 pub fn Survey.unusual(self) -> List<read Account> {
+  // No machine that needs attention is left out.
+  claim every each in @accounts {
+    every difference: Difference {
+      if each.leaves_open(difference) {
+        any listed in result { identical(listed, each) }
+      }
+    }
+  }
+
+  // Nothing else is listed, and no machine is listed twice.
+  claim every listed in result {
+    not listed.unexplained().is_empty() and any each in @accounts { identical(listed, each) }
+  }
+
+  claim result.size == @accounts.count(each => each.unexplained().size > 0)
+  claim every at in 1..result.size {
+    result[at - 1].unexplained().size >= result[at].unexplained().size
+  }
+
   counts = @accounts.map(each => each.unexplained().size)
   positions = List.filled_by(counts.size, at => at).filter(at => counts[at] > 0)
   var found = List<read Account>()
