@@ -38,6 +38,11 @@ fn read_optional_sheet(folder: Path, name: Str) -> Sheet? {
 fn local_date() -> Date { zone.local(system.time_zone()).to_local(Clock.now()).date }
 
 fn run(options: Options) -> Text {
+  // The survey is for the day that --on gives, or else for today.
+  claim before Survey.new(_, today, _) {
+    if options.on is some(day) { today == day } else { local_date returned today }
+  }
+
   folder = options.folder.path()
   defined = Policy.read(
     read_sheet(folder, "catalog.csv"),

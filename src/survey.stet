@@ -15,6 +15,15 @@ pub data Survey {
 }
 
 pub fn Survey.new(take given: Fleet, today: Date, min_machines: MinMachines) -> Survey {
+  // Every machine has an account, is left as it was given, and is judged by the day that was given.
+  claim result.today == today and result.accounts.size == old given.machines.size
+  claim every at, machine in old given.machines {
+    identical(result.accounts[at].machine, machine) and result.accounts[at].today == today
+  }
+
+  claim identical(result.skipped, old given.skipped)
+  claim identical(result.unrecognized, old given.unrecognized)
+
   Fleet { machines, skipped, unrecognized } = take given
   var accounts = List<Account>()
   for machine in take machines { accounts.push(Account(machine, today)) }
