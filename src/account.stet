@@ -31,6 +31,8 @@ pub type Account {
   claim every difference: Difference {
     not (@grouped.has(difference) and @individual.has(difference))
   }
+  // No excused difference is in a group.
+  claim every difference, _ in @grouped { not @machine.is_excused(difference, @today) }
 
 spec fn Account.lists(self, difference: Difference) -> Bool {
   @grouped.has(difference) or @individual.has(difference)
@@ -87,7 +89,8 @@ pub fn Account.unexplained(self) -> Set<Difference> {
 }
 
 pub fn Account.move_to_group(edit self, difference: Difference, number: Int) {
-  require @individual.has(difference), @standing(difference) is not :excused(_)
+  require @individual.has(difference)
+  proved require not @machine.is_excused(difference, @today)
   claim identical(@machine, old @machine) and @today == old @today
 
   @individual.swap_remove(difference)

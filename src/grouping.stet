@@ -14,23 +14,50 @@ pub data Group { differences: List<Difference>, members: List<Member> }
 
 pub fn Group.explained(self) -> Int { @members.sum(member => member.shares.size) }
 
+// Whether this group accounts for that difference of that machine.
+pub spec fn Group.explains(self, machine: Int, difference: Difference) -> Bool {
+  any member in @members { member.machine == machine and member.shares.has(difference) }
+}
+
 // Takes each machine's differences, and returns the groups, with those that explain most first.
 pub fn find(machines: [Set<Difference>], min_machines: MinMachines) -> List<Group> {
+  // A member only shares differences that it was given with, and that its group lists.
+  claim every group in result { group.is_drawn_from(machines) }
+
   var search = Search(machines, min_machines), groups = List<Group>()
   seeds = List.filled_by(search.holders.size, id => id).sorted_by(id => -search.holders[id].size)
   for seed in seeds {
-    while search.best_around(seed) is some(found) { groups.push(search.take_out(found)) }
+    invariant identical(search.given, machines)
+      and every group in groups { group.is_drawn_from(machines) }
+
+    while search.best_around(seed) is some(found) {
+      invariant identical(search.given, machines)
+        and every group in groups { group.is_drawn_from(machines) }
+
+      groups.push(search.take_out(found))
+    }
   }
 
   // One difference alone is weak evidence of a shared history, so it has to be widespread.
   widespread = max(min_machines, machines.size.ceil_div(100))
   for seed in seeds {
+    invariant identical(search.given, machines)
+      and every group in groups { group.is_drawn_from(machines) }
+
     if search.holders[seed].size < widespread { continue }
     groups.push(search.take_out(Candidate { ids: [seed], machines: search.holders[seed] }))
   }
 
   groups.sort_by(group => -group.explained())
   groups
+}
+
+pub spec fn Group.is_drawn_from(self, machines: [Set<Difference>]) -> Bool {
+  every member in @members {
+    0 <= member.machine < machines.size and every difference in member.shares {
+      machines[member.machine].has(difference) and @differences.has(difference)
+    }
+  }
 }
 
 // A position in `Search.differences`.
@@ -42,15 +69,42 @@ type Search {
   open: List<List<DifferenceId>>,
   holders: List<List<Int>>,
   min_machines: MinMachines,
+  given: ProofOnly<List<Set<Difference>>>,
+}
+  claim is_within(@open, @differences, @given)
+
+// Whether each machine really has the differences that are open for it.
+spec fn is_within(
+  open: [List<DifferenceId>],
+  differences: [Difference],
+  given: [Set<Difference>],
+) -> Bool {
+  open.size == given.size and every machine, ids in open {
+    every id in ids {
+      0 <= id < differences.size and given[machine].has(differences[id])
+    }
+  }
+}
+
+spec fn all_have(holding: [Int], difference: Difference, given: [Set<Difference>]) -> Bool {
+  every machine in holding { 0 <= machine < given.size and given[machine].has(difference) }
 }
 
 // Both lists are sorted.
 data Candidate { ids: List<DifferenceId>, machines: List<Int> }
 
 fn Search.new(machines: [Set<Difference>], min_machines: MinMachines) -> Search {
+  claim identical(result.given, machines)
+
   var holders_of = Map<Difference, List<Int>>()
   for machine, differences in machines {
-    for difference in differences { holders_of.get_or_insert(difference, []).push(machine) }
+    invariant every key, holding in holders_of { all_have(holding, key, machines) }
+
+    for difference in differences {
+      invariant every key, holding in holders_of { all_have(holding, key, machines) }
+
+      holders_of.get_or_insert(difference, []).push(machine)
+    }
   }
 
   // Ids follow the names, so that no tie is settled by the order of the input.
@@ -58,10 +112,17 @@ fn Search.new(machines: [Set<Difference>], min_machines: MinMachines) -> Search 
   holders = differences.map(difference => holders_of[difference])
   var open = List.filled(machines.size, List<DifferenceId>())
   for id, holding in holders {
-    for machine in holding { open[machine].push(id) }
+    invariant is_within(open, differences, machines)
+
+    prove all_have(holding, differences[id], machines)
+    for machine in holding {
+      invariant is_within(open, differences, machines)
+
+      open[machine].push(id)
+    }
   }
 
-  Search { differences, open, holders, min_machines }
+  Search { differences, open, holders, min_machines, given: proof_only(machines) }
 }
 
 fn Search.best_around(self, seed: DifferenceId) -> Candidate? {
@@ -120,9 +181,18 @@ fn Search.saving(self, found: Candidate) -> Int {
 }
 
 fn Search.take_out(edit self, found: Candidate) -> Group {
+  claim identical(@given, old @given) and result.is_drawn_from(@given)
+
   ids = Set.of(found.ids)
   var members = List<Member>()
   for machine in found.machines {
+    invariant every member in members {
+      0 <= member.machine < @given.size and every difference in member.shares {
+        @given[member.machine].has(difference)
+          and any id in found.ids { @differences.get(id) == difference }
+      }
+    }
+
     shares = @open[machine].filter(id => ids.has(id)).map(id => @differences[id])
     members.push(Member { machine, shares })
     @open[machine].retain(id => not ids.has(id))
