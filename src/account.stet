@@ -63,6 +63,7 @@ pub spec fn Account.leaves_open(self, difference: Difference) -> Bool {
 // Compares a machine with its build. Every difference starts as an individual one.
 pub fn Account.new(take machine: Machine, today: Date) -> Account {
   claim identical(result.machine, old machine) and result.today == today
+  claim result.grouped.is_empty()
 
   lacks = machine.build.difference(machine.installed).map(item => missing(item))
   adds = machine.installed.difference(machine.build).map(item => extra(item))
@@ -92,6 +93,10 @@ pub fn Account.move_to_group(edit self, difference: Difference, number: Int) {
   require @individual.has(difference)
   proved require not @machine.is_excused(difference, @today)
   claim identical(@machine, old @machine) and @today == old @today
+  claim @grouped.get(difference) == number and not (old @grouped).has(difference)
+  claim every other: Difference {
+    other == difference or @grouped.get(other) == (old @grouped).get(other)
+  }
 
   @individual.swap_remove(difference)
   @grouped[difference] = number

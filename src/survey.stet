@@ -2,16 +2,41 @@
 import time { Date }
 import ./account { Account }
 import ./fleet { Fleet, Sightings, Skipped }
-import ./grouping { Group, MinMachines }
+import ./grouping { Group, Member, MinMachines }
 import ./software { Difference }
 
 // A group's members are positions in `accounts`. Its number is its own position plus one.
-pub data Survey {
-  today: Date,
-  accounts: List<Account>,
-  groups: List<Group>,
-  skipped: List<Skipped>,
-  unrecognized: Map<Text, Sightings>,
+pub type Survey {
+  pub readonly today: Date,
+  pub readonly accounts: List<Account>,
+  pub readonly groups: List<Group>,
+  pub readonly skipped: List<Skipped>,
+  pub readonly unrecognized: Map<Text, Sightings>,
+}
+  // The plain report prints the groups, but it's the accounts that add up to the inventories. So
+  // the two have to agree on which differences are in which group.
+  claim every at, group in @groups {
+    every member in group.members {
+      is_filed(member, at + 1, @accounts)
+        and every difference in member.shares { group.differences.has(difference) }
+    }
+  }
+  claim are_explained(@accounts, @groups)
+
+// Whether the member's account has all of its shares in that group.
+spec fn is_filed(member: Member, number: Int, accounts: [Account]) -> Bool {
+  0 <= member.machine < accounts.size and every difference in member.shares {
+    accounts[member.machine].grouped.get(difference) == number
+  }
+}
+
+// Whether each difference that an account has in a group is one of its shares in that group.
+spec fn are_explained(accounts: [Account], groups: [Group]) -> Bool {
+  every machine, each in accounts {
+    every difference, number in each.grouped {
+      1 <= number <= groups.size and groups[number - 1].explains(machine, difference)
+    }
+  }
 }
 
 pub fn Survey.new(take given: Fleet, today: Date, min_machines: MinMachines) -> Survey {
@@ -30,12 +55,55 @@ pub fn Survey.new(take given: Fleet, today: Date, min_machines: MinMachines) -> 
 
   groups = grouping.find(accounts.map(each => each.unexplained()), min_machines)
   for at, group in groups {
-    for member in group.members {
-      for difference in member.shares { accounts[member.machine].move_to_group(difference, at + 1) }
+    invariant are_explained(accounts, groups)
+    invariant every done in 0..at {
+      every member in groups[done].members { is_filed(member, done + 1, accounts) }
     }
+
+    file_group(edit accounts, group, at + 1)
   }
 
   Survey { today, accounts, groups, skipped, unrecognized }
+}
+
+fn file_group(edit accounts: List<Account>, group: Group, number: Int) {
+  proved require every member in group.members {
+    0 <= member.machine < accounts.size and every difference in member.shares {
+      not accounts[member.machine].machine.is_excused(difference, accounts[member.machine].today)
+    }
+  }
+
+  claim every member in group.members { is_filed(member, number, accounts) }
+  claim only_files(group, number, old accounts, accounts)
+
+  for at, member in group.members {
+    invariant only_files(group, number, old accounts, accounts)
+    invariant every done in group.members[..at] { is_filed(done, number, accounts) }
+
+    for count, difference in member.shares {
+      invariant only_files(group, number, old accounts, accounts)
+      invariant every done in group.members[..at] { is_filed(done, number, accounts) }
+      invariant every done in member.shares[..count] {
+        accounts[member.machine].grouped.get(done) == number
+      }
+
+      accounts[member.machine].move_to_group(difference, number)
+    }
+  }
+}
+
+// Whether the accounts are as they were, but that some of the group's shares have moved into it.
+spec fn only_files(group: Group, number: Int, before: [Account], after: [Account]) -> Bool {
+  after.size == before.size and every at, was in before {
+    identical(after[at].machine, was.machine)
+      and after[at].today == was.today
+      and every difference: Difference {
+        after[at].grouped.get(difference) == was.grouped.get(difference)
+          or (not was.grouped.has(difference)
+            and after[at].grouped.get(difference) == number
+            and group.explains(at, difference))
+      }
+  }
 }
 
 // The machines that have something unexplained, starting with those that have most.
