@@ -26,18 +26,38 @@ pub type Catalog {
 
 pub type BadSpelling = no_words | bad_version | clashes_with(product: Text)
 
-pub fn Catalog.new() -> Catalog { Catalog {} }
+pub fn Catalog.new() -> Catalog {
+  claim every spelling: Spelling { not result.has(spelling) }
+
+  Catalog {}
+}
 
 // Adds a spelling. It's refused if another product's has the same tags and some name could fit
 // both.
 pub fn Catalog.add(edit self, product: Str, name: Str, series: Str = "") {
-  Name { words, tags } = Name(name)
-  if words.is_empty() and tags.is_empty() { fail BadSpelling.no_words }
+  // It keeps the old spellings and adds just the new one, or nothing if that's refused.
+  claim every each: Spelling {
+    @has(each)
+      == ((old self).has(each) or (succeeds and identical(each, Spelling(product, name, series))))
+  }
+
+  claim every each: Text {
+    @products.has(each) == ((old @products).has(each) or (succeeds and each == product))
+  }
+
+  // A well-formed spelling is only refused if it clashes with one that's there.
+  claim if fails and Spelling(product, name, series).is_well_formed() {
+    any other: Spelling {
+      @has(other) and other.clashes_with(Spelling(product, name, series))
+    }
+  }
+
+  spelling = Spelling(product, name, series)
+  if spelling.words.is_empty() and spelling.tags.is_empty() { fail BadSpelling.no_words }
   if not series.is_empty() and not names.is_number(series) { fail BadSpelling.bad_version }
 
-  spelling = Spelling { product, words: words.map(word => read_word(word)), tags, series }
   edit by_tags = @by_shape.get_or_insert(spelling.shape(), Map())
-  edit alike = by_tags.get_or_insert(tags.keys().sorted(), [])
+  edit alike = by_tags.get_or_insert(spelling.tags.keys().sorted(), [])
   for other in alike {
     if other.clashes_with(spelling) { fail BadSpelling.clashes_with(other.product) }
   }
@@ -133,6 +153,10 @@ spec fn Catalog.has(self, spelling: Spelling) -> Bool {
   }
 }
 
+spec fn Spelling.is_well_formed(self) -> Bool {
+  @words.size + @tags.size > 0 and (@series.is_empty() or names.is_number(@series))
+}
+
 spec fn is_among(spelling: Spelling, spellings: [Spelling]) -> Bool {
   any each in spellings { identical(each, spelling) }
 }
@@ -186,6 +210,19 @@ fn Catalog.fitting(self, name: Name, version: Str) -> List<Spelling> {
   }
 
   found
+}
+
+fn Spelling.new(product: Str, name: Str, series: Str) -> Spelling {
+  claim result.product == product and result.series == series and result.tags == Name(name).tags
+
+  // No word is dropped, and only one that ends in # stands for anything but itself.
+  claim result.words.size == Name(name).words.size
+  claim every at, word in Name(name).words {
+    word.ends_with("#") or result.words[at] == :exact(word)
+  }
+
+  Name { words, tags } = Name(name)
+  Spelling { product, words: words.map(word => read_word(word)), tags, series }
 }
 
 fn Spelling.fits(self, name: Name, version: Str) -> Bool {
