@@ -27,8 +27,11 @@ pub table Listing | written: Str      | version: Str | meaning: Str {
 pub const components: Map<Text, List<Text>> =
   Map.of_pairs([("Office", ["Excel", "Word"]), ("Office Pro", ["Access", "Excel", "Word"])])
 
-pub const builds: Map<Text, List<Text>> =
-  Map.of_pairs([("Sales", ["Excel", "Word"]), ("Lab", ["Java 17", "Word", "Zoom"])])
+pub const builds: Map<Text, List<Text>> = Map.of_pairs([
+  ("Sales", ["Excel", "Word"]),
+  ("Lab", ["Java 17", "Word", "Zoom"]),
+  ("Kiosk", ["Zoom"]),
+])
 
 // Days are those of January 2027.
 const today = 5
@@ -122,7 +125,7 @@ pub fn generate(edit rng: random.Rng) -> List<Workstation> {
     role = if rng.below(10) == 0 {
       pick(["", "Legal"], edit rng)
     } else {
-      pick(["Sales", "Lab"], edit rng)
+      pick(["Sales", "Lab", "Kiosk"], edit rng)
     }
 
     is_inventoried = rng.below(20) > 0
@@ -164,10 +167,11 @@ pub fn surveyed(machines: [Workstation], edit rng: random.Rng) -> (Survey, Polic
     "Java 8,Java 8.#,", "Java 17,Java 17.#,", "Zoom,Zoom,6",
   ]
   parts = components.keys().flat_map(suite => components[suite].map(part => "{suite},{part}"))
+  approved: List<Text> = ["Sales,Office", "Lab,Java 17", "Lab,Word", "Lab,Zoom", "Kiosk,Zoom"]
   defined = Policy.read(
     shuffled("product,name,version", spellings, edit rng),
     shuffled("suite,component", parts, edit rng),
-    shuffled("role,product", ["Sales,Office", "Lab,Java 17", "Lab,Word", "Lab,Zoom"], edit rng),
+    shuffled("role,product", approved, edit rng),
   )
 
   var roles = List<Text>(), inventory = List<Text>(), granted = List<Text>()

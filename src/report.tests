@@ -1,0 +1,240 @@
+// Reads the plain report back as a person would, and checks it against generated fleets.
+import random
+import ./samples { Drift, Workstation }
+
+// A page's paragraphs by their headings, without their indentation and with wrapped lists rejoined.
+fn sections(printed: Str) -> Map<Text, List<Text>> {
+  var found = Map<Text, List<Text>>()
+  unwrapped = printed.replace(",\n      ", ", ")
+  for paragraph in unwrapped.split_text("\n\n") {
+    lines = paragraph.lines().map(line => copy line.trim_prefix("  "))
+    expect not found.has(lines[0])
+    found[lines[0]] = copy lines[1..]
+  }
+
+  found
+}
+
+fn lines_under(heading: Str, printed: Str) -> List<Text> { sections(printed).get(heading) else [] }
+
+fn listed(text: Str) -> List<Text> { text.split_text(", ").map(item => copy item) }
+
+// What a line of software stands for, which is several products if it's a suite.
+fn meanings(line: Str) -> List<Text> {
+  if line.strip_suffix(`" (unrecognized)`) is some(quoted) { return ["?{quoted[1..]}"] }
+  if line.cut_text(" (suite of ") is (suite, some(parts)) {
+    expect listed(parts.trim_suffix(")")) == samples.components[suite]
+    return samples.components[suite]
+  }
+
+  [copy line.cut_text(" (part of ").0]
+}
+
+fn drifts(line: Str) -> List<Drift> {
+  meanings(line[9..]).map(meaning => Drift { change: line[..9].trim(), meaning })
+}
+
+// Reads one machine's differences, and checks what's said of each one's exceptions.
+fn remarked_drifts(lines: [Text], machine: Workstation) -> List<Drift> {
+  lines.flat_map(line => {
+    (text, remark) = line.cut_text(" [")
+    for drift in drifts(text) {
+      expect fair_remarks(drift, machine).has((remark else "").trim_suffix("]"))
+    }
+
+    drifts(text)
+  })
+}
+
+// There are several if exceptions with different reasons end on the same day.
+fn fair_remarks(drift: Drift, machine: Workstation) -> List<Text> {
+  day = (machine.excused_until(drift) else machine.exception_ended(drift)) else return [""]
+  verdict = if machine.excused_until(drift) is none { "exception ended" } else { "excused until" }
+  machine.grants_for(drift).filter(grant => grant.until == day).map(grant => {
+    reason = if grant.reason.is_empty() { "" } else { ": {grant.reason}" }
+    "{verdict} {samples.written_day(day)}{reason}"
+  })
+}
+
+// What a group's paragraph says: its differences, which of them each member has, and its footnotes.
+data PrintedGroup {
+  differences: List<Drift> = [],
+  shares: Map<Text, List<Drift>> = Map(),
+  roles: List<Text> = [],
+  lapsed: List<Text> = [],
+}
+
+fn read_group(lines: [Text]) -> PrintedGroup {
+  var group = PrintedGroup {}, members = List<Text>()
+  for line in lines {
+    match line.cut_text(": ") {
+      ("Roles", some(roles)) => group.roles = listed(roles)
+      ("Exception expired on", some(names)) => group.lapsed = listed(names)
+      ("Machines" | "Also", some(names)) => {
+        members = listed(names)
+        for name in members {
+          expect not group.shares.has(name)
+          group.shares[name] = group.differences
+        }
+      }
+      ("  but not", some(absent)) => for drift in drifts(absent.trim_start()) {
+        expect group.differences.has(drift)
+        for name in members { group.shares[name].retain(each => each != drift) }
+      }
+      else => group.differences += drifts(line)
+    }
+  }
+
+  group
+}
+
+fn read_groups(printed: Str) -> List<PrintedGroup> {
+  var groups = List<PrintedGroup>()
+  for heading, lines in sections(printed) {
+    if heading.starts_with("Group {groups.size + 1}: ") { groups.push(read_group(lines)) }
+  }
+
+  groups
+}
+
+// Splits a section into each machine's heading and lines.
+fn by_machine(lines: [Text]) -> Map<Text, List<Text>> {
+  var found = Map<Text, List<Text>>(), heading = ""
+  for line in lines {
+    if line.strip_prefix("  ") is some(inner) {
+      found[heading].push(inner)
+    } else {
+      expect not found.has(line)
+      heading = line
+      found[heading] = []
+    }
+  }
+
+  found
+}
+
+// All that the report says of one machine.
+data Reading {
+  machine: Workstation,
+  heading: Text,
+  by_group: Map<Int, List<Drift>>,
+  unexplained: List<Drift>,
+  excused: List<Drift>,
+}
+
+fn Reading.grouped(self) -> List<Drift> { @by_group.values().flat_map(shares => shares) }
+
+fn read_machines(printed: Str, machines: [Workstation]) -> List<Reading> {
+  groups = read_groups(printed)
+  unusual = by_machine(lines_under("Unusual machines", printed))
+  allowed = by_machine(lines_under("Excused by exceptions", printed))
+  samples.compared(machines).map(machine => {
+    var by_group = Map<Int, List<Drift>>()
+    for at, group in groups {
+      if group.shares.get(machine.name) is some(shares) { by_group[at + 1] = shares }
+    }
+
+    numbers = by_group.keys().map(number => ", group {number}").join("")
+    heading = "{machine.name} ({machine.role}{numbers})"
+    Reading {
+      machine,
+      heading,
+      by_group,
+      unexplained: remarked_drifts(unusual.get(heading) else [], machine),
+      excused: remarked_drifts(allowed.get(heading) else [], machine),
+    }
+  })
+}
+
+fn generated_report(seed: u64) -> (List<Workstation>, Text) {
+  var rng = random.new(seed)
+  machines = samples.generate(edit rng)
+  (found, defined) = samples.surveyed(machines, edit rng)
+  (machines, whole_fleet(found, defined))
+}
+
+test "the report adds up to each inventory, and excuses just what it should" (seed: u64) {
+  (machines, printed) = generated_report(seed)
+  for reading in read_machines(printed, machines) {
+    machine = reading.machine
+    faults = reading.grouped() + reading.unexplained
+    expect machine.rebuilt(faults + reading.excused) == machine.installed()
+    expect faults.all(drift => machine.excused_until(drift) is none)
+    expect reading.excused.all(drift => machine.excused_until(drift) is not none)
+  }
+}
+
+test "the most unusual machines come first, and the summary counts what follows it" (seed: u64) {
+  (machines, printed) = generated_report(seed)
+  readings = read_machines(printed, machines)
+  unusual = readings.filter(each => not each.unexplained.is_empty())
+  expect by_machine(lines_under("Unusual machines", printed)).keys()
+    == unusual.sorted_by(each => -each.unexplained.size).map(each => each.heading)
+
+  approved = readings.count(each => each.unexplained.is_empty() and each.by_group.is_empty())
+  explained = readings.count(each => each.unexplained.is_empty() and not each.by_group.is_empty())
+  grouped = readings.sum(each => each.grouped().size)
+  allowed = readings.sum(each => each.excused.size)
+  open = readings.sum(each => each.unexplained.size)
+  var expected: List<List<Int>> = [
+    [readings.size, approved, explained, unusual.size],
+    [grouped + allowed + open, grouped, allowed, open],
+  ]
+  if machines.size > readings.size { expected.push([machines.size - readings.size]) }
+
+  counts = lines_under("Workstations against their builds on 2027-01-05", printed)
+  expect counts.map(line => line.words().filter_map(word => word.to_int())) == expected
+}
+
+test "a group's counts, roles and expired exceptions are those of its members" (seed: u64) {
+  (machines, printed) = generated_report(seed)
+  groups = read_groups(printed)
+  rows = lines_under("Group  Machines  Differences  Likely history", printed)
+  expect rows.size == groups.size
+
+  for at, group in groups {
+    members = samples.compared(machines).filter(each => group.shares.has(each.name))
+    expect members.size == group.shares.size
+    expect rows[at].words().filter_map(word => word.to_int())
+      == [at + 1, members.size, group.differences.size]
+
+    by_role = members.group_by(each => each.role)
+    expect group.roles == by_role.map((role, alike) => "{role} ({alike.size})").sorted()
+
+    lapsed = members.filter(each => {
+      group.shares[each.name].any(drift => each.exception_ended(drift) is not none)
+    })
+
+    expect group.lapsed == lapsed.map(each => each.name)
+  }
+}
+
+test "the report has every unrecognized name, and every machine that wasn't compared" (seed: u64) {
+  (machines, printed) = generated_report(seed)
+  strangers = samples.strangers(machines).sorted_by(each => -each.machines.size)
+  expect lines_under("Unrecognized products", printed) == strangers.map(each => {
+    versions = if each.versions.is_empty() { "" } else { ", version {each.versions.join(", ")}" }
+    "\"{each.name}\" on {each.machines.size.with_noun("machine", "machines")}{versions}"
+  })
+
+  expect lines_under("Not compared", printed)
+    == machines.filter_map(each => each.gap().map(gap => "{each.name}: {gap}"))
+}
+
+test "generated fleets reach the report's rarer lines" {
+  reports = List.filled_by(40, seed => generated_report(u64(seed)).1)
+  phrases = [
+    "but not:  ",
+    "Exception expired on: ",
+    "Office Pro (suite of",
+    "(part of",
+    "[excused until",
+    "[exception ended",
+    ", version ",
+    "has no role",
+    "has no build",
+    "isn't in the inventory",
+    ",\n      WS-",
+  ]
+  expect phrases.filter(phrase => not reports.any(each => each.contains(phrase))).is_empty()
+}
