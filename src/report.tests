@@ -221,6 +221,54 @@ test "the report has every unrecognized name, and every machine that wasn't comp
     == machines.filter_map(each => each.gap().map(gap => "{each.name}: {gap}"))
 }
 
+fn check_account(printed: Str, reading: Reading) {
+  machine = reading.machine
+  expect printed.lines()[0] == "{reading.heading} on 2027-01-05"
+  expect software_under("Approved build", printed) == samples.builds[machine.role]
+  expect software_under("Normalized inventory", printed) == machine.installed().keys().sorted()
+
+  var by_group = Map<Int, List<Drift>>()
+  for heading, lines in sections(printed) {
+    number = heading.strip_prefix("Differences in group ")?.to_int() else continue
+    by_group[number] = remarked_drifts(lines, machine)
+  }
+
+  expect by_group.map((number, shares) => (number, Set.of(shares)))
+    == reading.by_group.map((number, shares) => (number, Set.of(shares)))
+
+  grouped = by_group.values().flat_map(shares => shares)
+  individual = remarked_drifts(lines_under("Individual differences", printed), machine)
+  expect machine.rebuilt(grouped + individual) == machine.installed()
+}
+
+fn software_under(heading: Str, printed: Str) -> List<Text> {
+  lines_under(heading, printed).flat_map(line => meanings(line)).sorted()
+}
+
+test "one machine's page adds up to its inventory, and agrees with the report" (seed: u64) {
+  var rng = random.new(seed)
+  machines = samples.generate(edit rng)
+  (found, defined) = samples.surveyed(machines, edit rng)
+  for reading in read_machines(whole_fleet(found, defined), machines) {
+    printed = one_machine(reading.machine.name.lower_ascii(), found, defined.suites)
+    check_account(printed else panic("every machine has a page"), reading)
+  }
+}
+
+test "the page of a machine that wasn't compared has its unrecognized names" (seed: u64) {
+  var rng = random.new(seed)
+  machines = samples.generate(edit rng)
+  (found, defined) = samples.surveyed(machines, edit rng)
+  for machine in machines {
+    gap = machine.gap() else continue
+    printed = one_machine(machine.name.lower_ascii(), found, defined.suites)
+      else panic("every machine has a page")
+    expect printed.lines()[0] == "{machine.name} wasn't compared: {gap}"
+    expect lines_under("Unrecognized products", printed)
+      == samples.strangers([machine]).map(each => "\"{each.name}\"")
+  }
+}
+
 test "generated fleets reach the report's rarer lines" {
   reports = List.filled_by(40, seed => generated_report(u64(seed)).1)
   phrases = [
