@@ -27,6 +27,7 @@
 ## Other rules
 - Machines and roles are matched in any case. Products and suites have to be spelled in the other
   files just as they're defined, and one that isn't defined is an error.
+- A machine or a role that's written in several cases is shown as it's first defined.
 - A suite with a product's name is refused. So is a machine with two roles, and an exception that has
   no end or ends before it begins.
 - A catalog name may be nothing but tags, and then fits only names that are nothing but tags.
@@ -41,5 +42,6 @@
 - An exception that matches no difference isn't reported.
 - The plain report writes an invisible or control character as <U+200B>. The JSON has the name as it is.
 - A group's likely history is a guess. It takes two products for versions of one if their catalog
-  names differ only in numbers.
+  names differ only in numbers. Of several builds that fit as well, it names the smallest, and then
+  the first by name in any case.
 - Without --on, the day is today in the local time zone.

@@ -1,5 +1,6 @@
 // Guesses how a group's machines came to differ. The guess is only a heading: it never changes what
 // is reported as a difference.
+import unicode
 import ./account { Account }
 import ./grouping { Group }
 import ./names
@@ -104,7 +105,7 @@ fn Release.new(name: Str) -> Release {
 // Most of the differences lead toward another build, and they bring in most of what it adds.
 fn other_build(differences: [Difference], own: Set<Software>, builds: [Build]) -> History? {
   var best: History? = none, best_size = 1  // A single product isn't a build.
-  for other in builds.sorted_by(each => (each.products.size, each.role)) {
+  for other in builds.sorted_by(each => (each.products.size, unicode.name_key(each.role))) {
     toward =
       differences.filter(each => other.products.has(each.software) == (each.change == :extra))
     gained = toward.count(each => each.change == :extra)

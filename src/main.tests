@@ -296,6 +296,16 @@ test "two products can't have the same tags in another order" with scenarios {
   })
 }
 
+test "the order of a role's spellings doesn't choose a group's history" with scenarios {
+  rows = each("Lab,B\nlab,C", "lab,C\nLab,B")
+  with_tool(() => {
+    write_file("in/catalog.csv", "product,name,version\nA,A,\nB,B,\nC,C,")
+    write_file("in/builds.csv", "role,product\nSales,A\naudit,B\naudit,C\n{rows}")
+    write_file("in/inventory.csv", "machine,name\nA,B\nA,C\nB,B\nB,C\nC,B\nC,C")
+    expect run_command("in").stdout.contains("Group 1: the audit build in place of their own")
+  })
+}
+
 test "without --on, the date is today's" with scenarios {
   with_tool(() => {
     expect run_command("in").stdout.contains("on {time.date(Clock.now())}\n")
