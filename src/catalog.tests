@@ -41,6 +41,25 @@ test "a name that's only similar keeps its original spelling" {
   expect sample().identify(name) == software.unrecognized(name)
 }
 
+test "no ASCII character but a space, a comma or a parenthesis can be slipped into a name" {
+  known = sample()
+  name = each("Viewer", "Notepad++")
+  for code in 33..127 {
+    mark = "{Char(u8(code))}"
+    if "(),".contains(mark) { continue }
+    var near = List.filled_by(name.size + 1, at => "{name[..at]}{mark}{name[at..]}")
+    if mark != "-" { near += ["{name} {mark}", "{mark} {name}"] }
+    for written in near {
+      expect known.identify(written) == software.unrecognized(written)
+    }
+  }
+}
+
+test "an edition, an accent or a look-alike letter isn't tidied away" {
+  name = each("Viewer Pro", "Viewer (Beta)", "Viewer - Trial", "Viewer Viewer", "Víewer", "Ｖiewer")
+  expect sample().identify(name) == software.unrecognized(name)
+}
+
 test "a version outside the cataloged series isn't the product, though it has the same name" {
   expect sample().identify("Zoom", "6.2.1 (4501)") == software.product("Zoom")
   expect sample().identify("Zoom", each("5.17", "60.1", "")) == software.unrecognized("Zoom")

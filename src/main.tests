@@ -296,6 +296,19 @@ test "two products can't have the same tags in another order" with scenarios {
   })
 }
 
+test "a name with a line break can't forge a line, and the JSON has it as it is" with scenarios {
+  name = "Word\n  extra    Zoom\u{200b}"
+  shown = `"Word<U+000A>  extra    Zoom<U+200B>"`
+  with_tool(() => {
+    printed = report_on(["Word,Word,"], ["\"{name}\","]).stdout
+    expect printed.contains("{shown} (unrecognized)") and printed.contains("{shown} on 1 machine")
+    expect run_command("in --machine WS-1").stdout.count("{shown} (unrecognized)") == 2
+
+    document = json.parse(run_command("in --json").stdout)
+    expect document.at("unrecognized").item(0).at("name").text() == name
+  })
+}
+
 test "the order of a role's spellings doesn't choose a group's history" with scenarios {
   rows = each("Lab,B\nlab,C", "lab,C\nLab,B")
   with_tool(() => {

@@ -27,3 +27,8 @@ test "a mistake is reported with its line" {
   expect complaint("who,due\nAnn,2027-02-30") == `2: "2027-02-30" isn't a date such as 2027-03-31`
   expect complaint("who,due\n\"Ann,2027-01-07") == "2: a quote isn't closed"
 }
+
+test "an unquoted comma is refused, and doesn't cut a cell short" {
+  expect complaint("due,who\n2027-01-07,Ann, Jr.")
+    == "2: a row has a different number of cells than the header"
+}
