@@ -325,6 +325,16 @@ test "without --on, the date is today's" with scenarios {
   })
 }
 
+// The simulated clock starts at about 09:00 UTC on 1 March 2027.
+test "without --on, an exception expires by the local day" with scenarios {
+  with_tool(() => {
+    grant("C,missing,Word,,2027-02-28,")
+    expect run_command("TZ=HST10 in").stdout.contains("Word [excused until 2027-02-28]")
+    expect run_command("TZ=JST-9 in").stdout.contains("Word [exception ended 2027-02-28]")
+    expect run_command("TZ=Nowhere in").exit_code == 2
+  })
+}
+
 test "bad input gives a message and no report" with scenarios {
   with_tool(() => {
     expect run_command("x") == refusal(`"x/catalog.csv": no such file or folder`)

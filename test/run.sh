@@ -12,3 +12,11 @@ code=0
 "$PROGRAM" missing 2> err || code=$?
 test "$code" = 2
 grep -q 'no such file or folder' err
+
+# A report that couldn't be written mustn't pass for a complete one.
+if [ -c /dev/full ]; then
+  code=0
+  "$PROGRAM" "$example" > /dev/full 2> err || code=$?
+  test "$code" = 3
+  grep -q 'the output is incomplete' err
+fi
