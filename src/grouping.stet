@@ -27,15 +27,7 @@ pub fn find(machines: [Set<Difference>], min_machines: MinMachines) -> List<Grou
   var search = Search(machines, min_machines), groups = List<Group>()
   seeds = List.filled_by(search.holders.size, id => id).sorted_by(id => -search.holders[id].size)
   for seed in seeds {
-    invariant identical(search.given, machines)
-      and every group in groups { group.is_drawn_from(machines) }
-
-    while search.best_around(seed) is some(found) {
-      invariant identical(search.given, machines)
-        and every group in groups { group.is_drawn_from(machines) }
-
-      groups.push(search.take_out(found))
-    }
+    while search.best_around(seed) is some(found) { groups.push(search.take_out(found)) }
   }
 
   // One difference alone is weak evidence of a shared history, so it has to be widespread.
@@ -100,11 +92,7 @@ fn Search.new(machines: [Set<Difference>], min_machines: MinMachines) -> Search 
   for machine, differences in machines {
     invariant every key, holding in holders_of { all_have(holding, key, machines) }
 
-    for difference in differences {
-      invariant every key, holding in holders_of { all_have(holding, key, machines) }
-
-      holders_of.get_or_insert(difference, []).push(machine)
-    }
+    for difference in differences { holders_of.get_or_insert(difference, []).push(machine) }
   }
 
   // Ids follow the names, so that no tie is settled by the order of the input.
@@ -115,11 +103,7 @@ fn Search.new(machines: [Set<Difference>], min_machines: MinMachines) -> Search 
     invariant is_within(open, differences, machines)
 
     prove all_have(holding, differences[id], machines)
-    for machine in holding {
-      invariant is_within(open, differences, machines)
-
-      open[machine].push(id)
-    }
+    for machine in holding { open[machine].push(id) }
   }
 
   Search { differences, open, holders, min_machines, given: proof_only(machines) }

@@ -61,5 +61,4 @@ proof fn subset_size(part: Set<Software>, whole: Set<Software>) {
   claim if whole.has_all(part) { (part.size < whole.size) == not part.has_all(whole) }
 
   if whole.has_all(part) { pigeonhole(part.keys(), item => item, whole.keys()) }
-  if part.has_all(whole) { pigeonhole(whole.keys(), item => item, part.keys()) }
 }

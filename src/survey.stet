@@ -55,7 +55,6 @@ pub fn Survey.new(take given: Fleet, today: Date, min_machines: MinMachines) -> 
 
   groups = grouping.find(accounts.map(each => each.unexplained()), min_machines)
   for at, group in groups {
-    invariant are_explained(accounts, groups)
     invariant every done in 0..at {
       every member in groups[done].members { is_filed(member, done + 1, accounts) }
     }
@@ -77,9 +76,6 @@ fn file_group(edit accounts: List<Account>, group: Group, number: Int) {
   claim only_files(group, number, old accounts, accounts)
 
   for at, member in group.members {
-    invariant only_files(group, number, old accounts, accounts)
-    invariant every done in group.members[..at] { is_filed(done, number, accounts) }
-
     for count, difference in member.shares {
       invariant only_files(group, number, old accounts, accounts)
       invariant every done in group.members[..at] { is_filed(done, number, accounts) }
