@@ -42,6 +42,13 @@ test "a row with no name or version reports a machine with nothing installed" {
   expect fleet_of(inventory: "WS-1,,").machines[0].installed.is_empty()
 }
 
+test "each spelling of an unrecognized name is kept, even a blank one that has a version" {
+  spellings = ["Tetris", "TETRIS", " Tetris ", "Tetris (x64)", ""]
+  fleet = fleet_of(inventory: spellings.map(name => "WS-1,{name},2").join("\n"))
+  expect fleet.machines[0].installed == Set.of(spellings.map(name => software.unrecognized(name)))
+  expect fleet.unrecognized.keys() == spellings.map(name => copy name)
+}
+
 test "an exception for a suite covers each component, on its own machine only" {
   fleet = fleet_of("A,Sales\nB,Sales", "A,,\nB,,", "b,Missing,Office,2027-01-01,2027-02-01")
   expect fleet.machines[0].granted.is_empty()
