@@ -21,7 +21,6 @@ pub spec fn Group.explains(self, machine: Int, difference: Difference) -> Bool {
 
 // Takes each machine's differences, and returns the groups, with those that explain most first.
 pub fn find(machines: [Set<Difference>], min_machines: MinMachines) -> List<Group> {
-  // A member only shares differences that it was given with, and that its group lists.
   claim every group in result { group.is_drawn_from(machines) }
 
   var search = Search(machines, min_machines), groups = List<Group>()
@@ -44,6 +43,7 @@ pub fn find(machines: [Set<Difference>], min_machines: MinMachines) -> List<Grou
   groups
 }
 
+// Whether each member's shares are differences of its machine, and of this group.
 pub spec fn Group.is_drawn_from(self, machines: [Set<Difference>]) -> Bool {
   every member in @members {
     0 <= member.machine < machines.size and every difference in member.shares {
@@ -61,7 +61,7 @@ type Search {
   open: List<List<DifferenceId>>,
   holders: List<List<Int>>,
   min_machines: MinMachines,
-  given: ProofOnly<List<Set<Difference>>>,
+  given: ProofOnly<List<Set<Difference>>>,  // Each machine's differences at the start.
 }
   claim is_within(@open, @differences, @given)
 

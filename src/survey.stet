@@ -65,6 +65,7 @@ pub fn Survey.new(take given: Fleet, today: Date, min_machines: MinMachines) -> 
   Survey { today, accounts, groups, skipped, unrecognized }
 }
 
+// Moves each member's shares into the group, in that member's account.
 fn file_group(edit accounts: List<Account>, group: Group, number: Int) {
   proved require every member in group.members {
     0 <= member.machine < accounts.size and every difference in member.shares {
@@ -113,7 +114,7 @@ pub fn Survey.unusual(self) -> List<read Account> {
     }
   }
 
-  // Nothing else is listed, and no machine is listed twice.
+  // Nothing else is listed, and those with most come first.
   claim every listed in result {
     not listed.unexplained().is_empty() and any each in @accounts { identical(listed, each) }
   }
