@@ -17,12 +17,16 @@
 3. An expired exception excuses nothing. Nor does one that hasn't begun, or that's for something else.
 4. An unrecognized product is always shown under its original name, and is never taken for a
    similar approved one.
-5. A suite is only reported when all of its components are.
+5. A suite is only reported when all of its components are. In a build or an inventory it then always
+   is, unless it lies within a larger suite that's reported.
 6. The same data gives the same groups, in whatever order its rows come.
 7. A name is only taken for a product if it has every tag of one of that product's rows, and no row
    that fits has those tags and more.
 8. Adding to a recognized name a tag that no catalog row has never changes its product.
 9. The order of the catalog's rows never changes what a name means.
+10. Every machine is either compared, on the report's day, or listed as not compared.
+11. No excused difference is in a group, and every machine with a difference that's neither excused
+    nor in a group is listed as unusual.
 
 ## Other rules
 - Machines and roles are matched in any case. Products and suites have to be spelled in the other

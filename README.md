@@ -54,24 +54,38 @@ machines, because they don't have it, it's excused, or it's in another group. A 
 makes a group only if it's also on one machine in a hundred.
 
 ## How sure it is
+The proofs start once the files have been read, and stop before the report is put into words.
+
 Proved, for every input:
+- Comparing and grouping drop or alter no machine and no unrecognized name, and judge every machine
+  by the day that was asked for. Finding a machine's build, or that it can't be compared, is only
+  tested.
 - A machine's build, with its group and individual differences, gives exactly its normalized
-  inventory. No difference is made up or counted twice.
+  inventory. No difference is made up, or is both in a group and individual.
 - A difference is excused just when one of the machine's exceptions is for that change and is in
-  force that day. So an expired one excuses nothing.
-- A name that isn't recognized keeps its original spelling.
+  force that day. So an expired one excuses nothing. No excused difference goes into a group.
+- The unusual machines are just those with a difference that's neither excused nor in a group, and
+  those with most come first.
+- A name that isn't recognized keeps its original spelling. Reusing that answer for the inventory's
+  other rows with the same name and version is only tested.
 - A name is only taken for a product if it fits one of that product's rows and has all of its tags,
   and no row that fits has those tags and more. It's recognized just when there are such rows for one
-  product alone. Neither the order of the rows, nor a further tag that no row has, changes its
-  product. Loading the rows, refusing those that clash, splitting a name into words and tags, and
-  matching words and versions are only tested.
-- A suite is only recognized when all of its components are there, and folding components into
-  suites loses and adds nothing.
+  product alone. A further tag that no row has doesn't change its product. Splitting a name into
+  words and tags, and matching words and versions, are only tested.
+- Adding a row to the catalog keeps the others and adds just that one, or nothing if it's refused.
+  Catalogs with the same rows, in any order, give a name the same meaning. A well-formed row is only
+  refused for a clash. Telling which rows clash, and that each clash is refused, is only tested.
+- A suite is recognized just when all of its components are there, and it doesn't lie within a larger
+  suite that's all there. Folding components into suites loses and adds nothing.
 
-Checked on every run: no excused difference goes into a group.
+Checked on every run: no difference of a machine is put in a group twice, or in two groups. Given
+that check, it's proved that the groups and each machine's own account agree on which differences
+are in which group.
 
-Only tested: reading the files, choosing the groups, guessing their histories, printing, and that the
-order of rows doesn't change the groups. One test rebuilds each inventory of a generated fleet from
-the JSON, and another finds five planted histories among 20,000 noisy machines.
+Only tested: reading the files, finding today's date, choosing the groups, guessing their histories,
+printing, and that the order of rows doesn't change the groups. Tests write generated fleets as CSV,
+and rebuild each inventory from the plain report, from `--machine` and from the JSON. They check the
+exceptions, unrecognized names and machines that weren't compared in all three, and the report's
+counts. Another test finds five planted histories among 20,000 noisy machines.
 
 By hand, 100,000 machines with ten million inventory rows took about 4 seconds and 1.3 GB.
