@@ -319,6 +319,17 @@ test "the order of a role's spellings doesn't choose a group's history" with sce
   })
 }
 
+test "machines that lost their own departments' builds aren't said to have them" with scenarios {
+  with_tool(() => {
+    write_file("in/catalog.csv", "product,name,version\nCRM,CRM,\nPay,Pay,\nSAP,SAP,\nTax,Tax,")
+    write_file("in/builds.csv", "role,product\nSales,CRM\nHR,Pay\nFinance,SAP\nFinance,Tax")
+    write_file("in/machines.csv", "machine,role\nA,Sales\nB,Sales\nC,HR\nD,HR")
+    rows = ["A", "B", "C", "D"].map(name => "{name},SAP\n{name},Tax")
+    write_file("in/inventory.csv", "machine,name\n{rows.join("\n")}")
+    expect run_command("in").stdout.contains("Group 1: the Finance build in place of their own")
+  })
+}
+
 test "without --on, the date is today's" with scenarios {
   with_tool(() => {
     expect run_command("in").stdout.contains("on {time.date(Clock.now())}\n")
