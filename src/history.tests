@@ -1,6 +1,10 @@
+import random
+import ./account { Machine }
 import ./catalog { Catalog }
-import ./helpers { differences, products }
+import ./fleet { Fleet }
+import ./helpers { date, differences, products }
 import ./suites { Suite }
+import ./survey { Survey }
 
 fn title_for(changes: [Difference]) -> Text {
   finance = Build { role: "Finance", products: Frozen.of(products("Word, Excel, SAP, Tax")) }
@@ -36,4 +40,57 @@ test "weak evidence gets only a plain description" {
 test "an unrecognized name isn't taken for an old version" {
   expect title_for([software.extra(software.unrecognized("Java 8"))])
     == "software added outside the build"
+}
+
+// Word, and some products that no other department has.
+fn department(role: Str, size: Int) -> Build {
+  own = List.filled_by(size, at => software.product("{role}-{at}"))
+  Build { role, products: Frozen.of(products("Word").union(Set.of(own))) }
+}
+
+// The heading of the group that has the Finance build, in a fleet of these machines and clean ones.
+fn finance_heading(finance: Build, machines: [Machine]) -> Text {
+  clean = Machine {
+    name: "",
+    role: finance.role,
+    build: finance.products,
+    installed: finance.products,
+  }
+
+  given = Fleet { machines: machines + List.filled(100, clean), skipped: [], unrecognized: Map() }
+  found = Survey(given, date("2027-01-07"), 3)
+  defined = Policy {
+    catalog: Catalog.new(),
+    suites: [],
+    builds: Map.of_pairs([("finance", finance)]),
+  }
+
+  [group] = found.groups.filter(each => each.differences.has(helpers.difference("+Finance-0")))
+    else panic("one group has the Finance build")
+  guess(group, found.accounts, defined).title()
+}
+
+test "a heading says whether machines with another build kept their own" (seed: u64) {
+  var rng = random.new(seed), machines = List<Machine>()
+  (has_kept, expected) = each(
+    (true, "the Finance build on top of their own"),
+    (false, "the Finance build in place of their own"),
+  )
+  finance = department("Finance", 2 + rng.below(6))
+  for number in 0..=rng.below(4) {
+    own = department("Role{number}", 1 + rng.below(8))
+    var installed = Set.of(finance.products.keys())
+    if has_kept { installed.add_all(own.products) }
+
+    // One product of a large build, lost or left behind, doesn't change what happened.
+    if own.products.size > 5 and rng.chance(0.5) {
+      stray = software.product("{own.role}-0")
+      if has_kept { installed.swap_remove(stray) } else { installed.add(stray) }
+    }
+
+    machine = Machine { name: "", role: own.role, build: own.products, installed }
+    machines += List.filled(3 + rng.below(4), machine)
+  }
+
+  expect finance_heading(finance, machines) == expected
 }
