@@ -48,4 +48,6 @@
 - A group's likely history is a guess. It takes two products for versions of one if their catalog
   names differ only in numbers. Of several builds that fit as well, it names the smallest, and then
   the first by name in any case.
+- Another build is "in place of their own" if most of the group's machines lack three quarters of the
+  products that their own build has and it doesn't, and "on top of their own" if most have as much.
 - Without --on, the day is today in the local time zone.

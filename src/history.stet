@@ -13,6 +13,7 @@ pub type History =
   | unfinished_upgrade
   | early_upgrade
   | other_build(role: Text)
+  | swapped_build(role: Text)
   | added_build(role: Text)
   | incomplete_suite(name: Text)
   | not_installed
@@ -24,7 +25,8 @@ pub fn History.title(self) -> Text {
     :expired_exceptions => "exceptions that have expired"
     :unfinished_upgrade => "an unfinished upgrade"
     :early_upgrade => "an upgrade ahead of the build"
-    :other_build(role) => "the {role} build in place of their own"
+    :other_build(role) => "the {role} build, and some of their own"
+    :swapped_build(role) => "the {role} build in place of their own"
     :added_build(role) => "the {role} build on top of their own"
     :incomplete_suite(name) => "an incomplete {name}"
     :not_installed => "approved software that was removed or never arrived"
@@ -48,10 +50,28 @@ pub fn guess(group: Group, accounts: [Account], defined: Policy) -> History {
   }
 
   for history, count in votes {
-    if 2 * count > group.members.size { return history }
+    if 2 * count <= group.members.size { continue }
+    :other_build(role) = history else return history
+    return with_own_builds(defined.builds[unicode.name_key(role)], group, accounts)
   }
 
   plain_guess(group.differences)
+}
+
+// Says what became of the members' own builds. That's read from their inventories, since what they
+// lack may be in other groups, or in none.
+fn with_own_builds(other: Build, group: Group, accounts: [Account]) -> History {
+  var keeping = 0, lacking = 0
+  for member in group.members {
+    machine = accounts[member.machine].machine
+    own = machine.build.difference(other.products)
+    kept = own.count(item => machine.installed.has(item))
+    if own.is_empty() or is_most(kept, own.size) { keeping += 1 }
+    if is_most(own.size - kept, own.size) { lacking += 1 }
+  }
+
+  if 2 * lacking > group.members.size { return :swapped_build(other.role) }
+  if 2 * keeping > group.members.size { :added_build(other.role) } else { :other_build(other.role) }
 }
 
 fn plain_guess(differences: [Difference]) -> History {
@@ -111,7 +131,7 @@ fn other_build(differences: [Difference], own: Set<Software>, builds: [Build]) -
     gained = toward.count(each => each.change == :extra)
     if toward.size <= best_size or not is_most(toward.size, differences.size) { continue }
     if not is_most(gained, other.products.difference(own).size) { continue }
-    best = if gained == toward.size { :added_build(other.role) } else { :other_build(other.role) }
+    best = :other_build(other.role)
     best_size = toward.size
   }
 

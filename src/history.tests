@@ -2,10 +2,12 @@ import random
 import ./account { Machine }
 import ./catalog { Catalog }
 import ./fleet { Fleet }
+import ./grouping { Member }
 import ./helpers { date, differences, products }
 import ./suites { Suite }
 import ./survey { Survey }
 
+// The heading of a group whose one member has just these differences.
 fn title_for(changes: [Difference]) -> Text {
   finance = Build { role: "Finance", products: Frozen.of(products("Word, Excel, SAP, Tax")) }
   defined = Policy {
@@ -14,7 +16,12 @@ fn title_for(changes: [Difference]) -> Text {
     builds: Map.of_pairs([("finance", finance)]),
   }
 
-  guess_from_build(changes, products("Word, Excel, Java 17, Python 3.9, CRM"), defined).title()
+  build = products("Word, Excel, Java 17, Python 3.9, CRM")
+  var installed = build.filter(item => not changes.has(software.missing(item)))
+  installed.extend(changes.filter(each => each.change == :extra).map(each => each.software))
+  machine = Machine { name: "", role: "Sales", build: Frozen.of(build), installed }
+  group = Group { differences: changes, members: [Member { machine: 0, shares: changes }] }
+  guess(group, [Account(machine, date("2027-01-07"))], defined).title()
 }
 
 test "a group's differences suggest its history" {
@@ -22,7 +29,8 @@ test "a group's differences suggest its history" {
     ("-Java 17, +Java 8", "an unfinished upgrade"),
     ("+Java 8", "an unfinished upgrade"),
     ("-Python 3.9, +Python 3.12", "an upgrade ahead of the build"),
-    ("-CRM, +SAP, +Tax", "the Finance build in place of their own"),
+    ("-CRM, -Java 17, -Python 3.9, +SAP, +Tax", "the Finance build in place of their own"),
+    ("-CRM, +SAP, +Tax", "the Finance build, and some of their own"),
     ("+SAP, +Tax", "the Finance build on top of their own"),
     ("-Excel", "an incomplete Office"),
   )
@@ -48,8 +56,8 @@ fn department(role: Str, size: Int) -> Build {
   Build { role, products: Frozen.of(products("Word").union(Set.of(own))) }
 }
 
-// The heading of the group that has the Finance build, in a fleet of these machines and clean ones.
-fn finance_heading(finance: Build, machines: [Machine]) -> Text {
+// The headings of the groups that these machines, which have the Finance build, are put in for it.
+fn finance_headings(finance: Build, machines: [Machine]) -> List<Text> {
   clean = Machine {
     name: "",
     role: finance.role,
@@ -65,9 +73,9 @@ fn finance_heading(finance: Build, machines: [Machine]) -> Text {
     builds: Map.of_pairs([("finance", finance)]),
   }
 
-  [group] = found.groups.filter(each => each.differences.has(helpers.difference("+Finance-0")))
-    else panic("one group has the Finance build")
-  guess(group, found.accounts, defined).title()
+  groups = found.groups.filter(each => each.differences.has(helpers.difference("+Finance-0")))
+  expect groups.sum(group => group.members.size) == machines.size
+  Set.of(groups.map(group => guess(group, found.accounts, defined).title())).keys()
 }
 
 test "a heading says whether machines with another build kept their own" (seed: u64) {
@@ -92,5 +100,5 @@ test "a heading says whether machines with another build kept their own" (seed: 
     machines += List.filled(3 + rng.below(4), machine)
   }
 
-  expect finance_heading(finance, machines) == expected
+  expect finance_headings(finance, machines) == [expected]
 }
