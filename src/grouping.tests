@@ -39,6 +39,11 @@ test "one difference can be part of several histories" {
   expect outline([(7, "ab"), (6, "ac"), (5, "ad"), (40, "")]) == ["ab 7", "ac 6", "ad 5"]
 }
 
+test "two old versions in place of two new ones are four histories" {
+  expect outline([(10, "ax"), (10, "ay"), (10, "bx"), (10, "by"), (3000, "")])
+    == ["ax 10", "ay 10", "bx 10", "by 10"]
+}
+
 test "a difference that's almost everywhere isn't drawn into another history" {
   expect outline([(60, "abz"), (40, "z")]) == ["ab 60", "z 100"]
   expect outline([(18, "abz"), (2, "ab"), (72, "z"), (8, "")]) == ["z 90", "ab 20"]
