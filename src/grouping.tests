@@ -110,3 +110,28 @@ test "groups are well formed, and explain a difference at most once" (
     }
   }
 }
+
+// The fleet is so large that no difference is widespread enough to be a group by itself.
+test "a set that's on enough machines doesn't leave them unusual, whatever it overlaps" (
+  seed: u64,
+) {
+  var rng = random.new(seed)
+  kinds = List.filled_by(1 + rng.below(6), _ => {
+    var letters = "abcde".char_list()
+    rng.shuffle(edit letters)
+    (3 + rng.below(2), letters[..2 + rng.below(2)].map(letter => "{letter}").join(""))
+  })
+
+  var left = kinds.flat_map(((count, letters)) => List.filled(count, machine(letters)))
+  for group in find(left + fleet([(2500, "")]), 3) {
+    for member in group.members {
+      left[member.machine].retain(each => not member.shares.has(each))
+    }
+  }
+
+  expect left.filter(each => each.size >= 2).map(each => letters_of(each.keys())) == []
+}
+
+test "rare differences that only happen to meet aren't a group" {
+  expect outline([(3, "ab"), (40, "a"), (40, "b"), (5000, "")]).is_empty()
+}
