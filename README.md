@@ -51,7 +51,9 @@ could fit both. The order of the rows never changes what a name means.
 **Groups.** A machine joins a group if it has three quarters of the group's differences, and may be
 in several. Where the report says "but not", that difference isn't counted in this group for those
 machines, because they don't have it, it's excused, or it's in another group. A single difference
-makes a group only if it's also on one machine in a hundred.
+makes a group only if it's also on one machine in a hundred. Machines that would be left unusual with
+just the same two or more differences make a group too, if they're at least a tenth of those that are
+left with the rarest of them.
 
 ## How sure it is
 The proofs start once the files have been read, and stop before the report is put into words.

@@ -3,6 +3,7 @@
 // Each difference in turn, commonest first, is the seed of a set: itself and the differences that
 // go with it. The machines that have most of that set become a group, and what the group explains
 // is taken out of the search. A machine can so be in several groups, one for each of its histories.
+// Last, machines that are left with just the same differences become a group too.
 import ./software { Difference }
 
 pub type MinMachines = Int where it >= 2
@@ -37,6 +38,22 @@ pub fn find(machines: [Set<Difference>], min_machines: MinMachines) -> List<Grou
 
     if search.holders[seed].size < widespread { continue }
     groups.push(search.take_out(Candidate { ids: [seed], machines: search.holders[seed] }))
+  }
+
+  // Sets that share their differences evenly hide one another from every seed. The first set of
+  // each round always settles, so this ends.
+  loop {
+    invariant identical(search.given, machines)
+      and every group in groups { group.is_drawn_from(machines) }
+
+    repeated = search.repeated_leftovers()
+    if repeated.is_empty() { break }
+    for ids in repeated {
+      invariant identical(search.given, machines)
+        and every group in groups { group.is_drawn_from(machines) }
+
+      if search.settle(ids) is some(found) { groups.push(search.take_out(found)) }
+    }
   }
 
   groups.sort_by(group => -group.explained())
@@ -124,6 +141,21 @@ fn Search.best_around(self, seed: DifferenceId) -> Candidate? {
 
   sets.dedup()
   sets.filter_map(ids => @settle(ids)).max_by(found => @saving(found))
+}
+
+// The sets that are all that's open on enough machines, largest first. They have to be a tenth of
+// the machines with the set's rarest difference, or they may only have met by chance.
+fn Search.repeated_leftovers(self) -> List<List<DifferenceId>> {
+  var counts = Map<List<DifferenceId>, Int>()
+  for ids in @open {
+    if ids.size >= 2 { counts.increment(ids) }
+  }
+
+  repeated = counts.filter((ids, count) => {
+    count >= @min_machines and ids.any(id => 10 * count >= @holders[id].size)
+  })
+
+  repeated.keys().sorted().sorted_by(ids => -ids.size)
 }
 
 // How many machines there are, and how many have the seed, another difference, or both.
