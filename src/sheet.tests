@@ -21,6 +21,19 @@ test "a spreadsheet's export is read as it comes" {
   expect due_dates(text) == ["Ann 2027-01-07"]
 }
 
+test "other columns are ignored, whatever they're called" {
+  text = each(
+    "who,note,due,Note\nAnn,,2027-01-07,",
+    "who;due;Seen (day, month, year, UTC)\nAnn;2027-01-07;",
+  )
+  expect due_dates(text) == ["Ann 2027-01-07"]
+}
+
+test "a header is found after a blank line, and inside no-break spaces" {
+  text = each("\r\nwho;due\r\nAnn;2027-01-07", "who,due\u{a0}\nAnn,2027-01-07")
+  expect due_dates(text) == ["Ann 2027-01-07"]
+}
+
 test "a mistake is reported with its line" {
   expect complaint(each("", "name,due\n")) == `1: the header has no column "who"`
   expect complaint("who,due\n\n ,2027-01-07") == `3: the column "who" is blank`
