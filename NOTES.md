@@ -32,6 +32,7 @@
 - Machines and roles are matched in any case. Products and suites have to be spelled in the other
   files just as they're defined, and one that isn't defined is an error.
 - A machine or a role that's written in several cases is shown as it's first defined.
+- Cells may be separated by commas, semicolons, tabs or bars. A column that's read can't be there twice.
 - A suite with a product's name is refused. So is a machine with two roles, and an exception that has
   no end or ends before it begins.
 - A catalog name may be nothing but tags, and then fits only names that are nothing but tags.

@@ -84,7 +84,7 @@ fn Records.read_roles(edit self, given: Sheet) {
 fn Records.read_inventory(edit self, given: Sheet, policy: Policy) -> Map<Text, Sightings> {
   var unrecognized = Map<Text, Sightings>()
   var identified = Map<(Text, Text), Software>()  // Most rows repeat a name and a version.
-  given.each_row(["machine", "name"], row => {
+  given.each_row(["machine", "name"], optional: ["version"], row => {
     edit record = @named_in(row)
     record.has_inventory = true
     (name, version) = (row.original("name"), row.trimmed("version"))
@@ -104,7 +104,7 @@ fn Records.read_inventory(edit self, given: Sheet, policy: Policy) -> Map<Text, 
 }
 
 fn Records.read_exceptions(edit self, given: Sheet, policy: Policy) {
-  given.each_row(["machine", "allows", "product", "from", "until"], row => {
+  given.each_row(["machine", "allows", "product", "from", "until"], optional: ["reason"], row => {
     change = Change.from_name(row.trimmed("allows").lower_ascii())
       else fail row.mistake(`the column "allows" has to say "extra" or "missing"`)
     from = if row.trimmed("from").is_empty() { none } else { some(row.date("from")) }

@@ -359,6 +359,17 @@ test "bad input gives a message and no report" with scenarios {
   })
 }
 
+test "an optional column can't be there twice" with scenarios {
+  (file, header) = each(
+    ("inventory.csv", "machine,name,version,Version"),
+    ("exceptions.csv", "machine,allows,product,from,until,reason,reason"),
+  )
+  with_tool(() => {
+    write_file("in/{file}", header)
+    expect run_command("in") == refusal("{file}, line 1: two columns have the same name")
+  })
+}
+
 test "a reader that goes away ends the tool with 141" with scenarios {
   with_tool(() => {
     process = start_command("in")

@@ -5,21 +5,52 @@ import unicode
 
 pub data Sheet { name: Text, text: Text }
 pub data BadInput { file: Text, line: Int, message: Text }
-pub type Row { file: Str, reader: read csv.Reader }
+pub type Row { file: Str, header: [Text], reader: read csv.Reader }
 
-// The header has to name each of `columns`, in any case and order, and may name others.
-pub fn Sheet.each_row(self, columns: [Str], handle: fn(Row) fails BadInput) {
+const separators: List<csv.Separator> = [',', ';', '\t', '|']
+
+// The header has to name each of `columns` once, in any case and order, and may name each of
+// `optional` once. Its other names are ignored.
+pub fn Sheet.each_row(self, columns: [Str], optional: [Str] = [], handle: fn(Row) fails BadInput) {
   {
-    var reader = csv.named_reader(@text, csv.guess_separator(@text.cut('\n').0))
-    reader.rename_columns(name => name.trim().lower_ascii())
-    if columns.first_where(column => not reader.names.has(column)) is some(column) {
-      fail BadInput { file: @name, line: 1, message: "the header has no column \"{column}\"" }
+    var reader = csv.reader(@text, @separator(columns))
+    header = read_header(edit reader)
+    first = Row { file: @name, header, reader }
+    if columns.first_where(column => not header.has(column)) is some(column) {
+      fail first.mistake("the header has no column \"{column}\"")
     }
 
-    while reader.next() { handle(Row { file: @name, reader }) }
+    if (columns + optional).any(column => header.count(name => name == column) > 1) {
+      fail first.mistake("{csv.ErrorKind.duplicate_column.message()}")
+    }
+
+    while reader.next() {
+      row = Row { file: @name, header, reader }
+      if reader.row.size != header.size {
+        fail row.mistake("{csv.ErrorKind.wrong_cell_count.message()}")
+      }
+
+      handle(row)
+    }
   } catch csv.ParseError(e) {
     fail BadInput { file: @name, line: e.line, message: "{e.kind.message()}" }
   }
+}
+
+// The separator that gives the header those columns. If none does, a guess words the complaint.
+fn Sheet.separator(self, columns: [Str]) -> csv.Separator {
+  for separator in separators {
+    var reader = csv.reader(@text, separator)
+    header = read_header(edit reader) catch csv.ParseError(_) { continue }
+    if columns.all(column => header.has(column)) { return separator }
+  }
+
+  csv.guess_separator(@text)
+}
+
+fn read_header(edit reader: csv.Reader) -> List<Text> {
+  if not reader.next() { return [] }
+  reader.row.map(name => unicode.trim(name).lower_ascii())
 }
 
 pub fn Row.mistake(self, message: Str) -> BadInput {
@@ -27,7 +58,9 @@ pub fn Row.mistake(self, message: Str) -> BadInput {
 }
 
 // The cell exactly as it was written. A column that the file leaves out is empty.
-pub fn Row.original(self, column: Str) -> Str { @reader.get(column) else "" }
+pub fn Row.original(self, column: Str) -> Str {
+  if @header.find(column) is some(at) { @reader.row[at] } else { "" }
+}
 
 pub fn Row.trimmed(self, column: Str) -> Str { unicode.trim(@original(column)) }
 
