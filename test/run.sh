@@ -13,6 +13,14 @@ code=0
 test "$code" = 2
 grep -q 'no such file or folder' err
 
+# A broken link isn't an optional file that was left out.
+cp -r "$example" linked
+ln -sf gone.csv linked/exceptions.csv
+code=0
+"$PROGRAM" linked > out 2> err || code=$?
+test "$code" = 2
+grep -q 'exceptions.csv": no such file or folder' err
+
 # A report that couldn't be written mustn't pass for a complete one.
 if [ -c /dev/full ]; then
   code=0
