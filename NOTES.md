@@ -33,6 +33,7 @@
   files just as they're defined, and one that isn't defined is an error.
 - A machine or a role that's written in several cases is shown as it's first defined.
 - Cells may be separated by commas, semicolons, tabs or bars. A column that's read can't be there twice.
+- A file that's a broken link, or a link out of the folder, is an error, even if it's optional.
 - A suite with a product's name is refused. So is a machine with two roles, and an exception that has
   no end or ends before it begins.
 - A catalog name may be nothing but tags, and then fits only names that are nothing but tags.

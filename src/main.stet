@@ -1,5 +1,6 @@
 // The command: reads a folder of CSV files, and prints a report. Only this module uses ports.
 import cli
+import file_details
 import io
 import system
 import time { Date }
@@ -31,8 +32,10 @@ fn read_sheet(folder: Path, name: Str) -> Sheet {
   Sheet { name, text: io.read_text("{folder}/{name}") }
 }
 
+// A broken link is an error, and not a file that was left out.
 fn read_optional_sheet(folder: Path, name: Str) -> Sheet? {
-  read_sheet(folder, name) catch io.Error { reason: :missing, .. } { return none }
+  if file_details.metadata("{folder}/{name}", follow: false) is none { return none }
+  read_sheet(folder, name)
 }
 
 fn local_date() -> Date { zone.local(system.time_zone()).to_local(Clock.now()).date }
