@@ -28,6 +28,7 @@ test "a group's differences suggest its history" {
   (changes, title) = each(
     ("-Java 17, +Java 8", "an unfinished upgrade"),
     ("+Java 8", "an unfinished upgrade"),
+    ("-Python 3.9, +Python 3.05", "an unfinished upgrade"),
     ("-Python 3.9, +Python 3.12", "an upgrade ahead of the build"),
     ("-CRM, -Java 17, -Python 3.9, +SAP, +Tax", "the Finance build in place of their own"),
     ("-CRM, +SAP, +Tax", "the Finance build, and some of their own"),
