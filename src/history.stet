@@ -108,14 +108,14 @@ fn upgrade(differences: [Difference], build: Set<Software>) -> History? {
   if is_behind { :unfinished_upgrade } else { :early_upgrade }
 }
 
-// A product's name, as its numbers and its other words.
+// A product's name, as its numbers, without leading zeros, and its other words.
 data Release { family: List<Text>, version: List<(Int, Text)> }
 
 fn Release.new(name: Str) -> Release {
   words = names.words(name)
   parts = words
     .filter(word => names.is_number(word))
-    .flat_map(word => word.split('.').map(part => copy part))
+    .flat_map(word => word.split('.').map(part => copy part[part.skip(0, "0")..]))
   Release {
     family: words.filter(word => not names.is_number(word)),
     version: parts.map(digits => (digits.size, digits)),  // The length puts 8 before 17.
