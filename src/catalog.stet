@@ -215,10 +215,10 @@ fn Catalog.fitting(self, name: Name, version: Str) -> List<Spelling> {
 fn Spelling.new(product: Str, name: Str, series: Str) -> Spelling {
   claim result.product == product and result.series == series and result.tags == Name(name).tags
 
-  // No word is dropped, and only one that ends in # stands for anything but itself.
+  // No word is dropped, and only # or one that ends in .# stands for anything but itself.
   claim result.words.size == Name(name).words.size
   claim every at, word in Name(name).words {
-    word.ends_with("#") or result.words[at] == :exact(word)
+    word == "#" or word.ends_with(".#") or result.words[at] == :exact(word)
   }
 
   Name { words, tags } = Name(name)

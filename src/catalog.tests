@@ -65,6 +65,16 @@ test "a version outside the cataloged series isn't the product, though it has th
   expect sample().identify("Zoom", each("5.17", "60.1", "")) == software.unrecognized("Zoom")
 }
 
+test "a # that's part of a word stands only for itself" {
+  word = each("C#", "v#", "8#", "v8.#")
+  var known = Catalog.new()
+  known.add("Tools", "Tools {word}")
+  expect known.identify("Tools {word}") == software.product("Tools")
+
+  near = "Tools {each("8", "8.1", "C", "C8", "F#", "v8", "v8.1")}"
+  expect known.identify(near) == software.unrecognized(near)
+}
+
 test "packaging counts where the catalog spells it out" {
   expect sample().identify("Viewer x86") == software.product("Old Viewer")
   expect sample().identify("Viewer x64") == software.product("Viewer")
