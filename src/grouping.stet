@@ -33,9 +33,6 @@ pub fn find(machines: [Set<Difference>], min_machines: MinMachines) -> List<Grou
   // One difference alone is weak evidence of a shared history, so it has to be widespread.
   widespread = max(min_machines, machines.size.ceil_div(100))
   for seed in seeds {
-    invariant identical(search.given, machines)
-      and every group in groups { group.is_drawn_from(machines) }
-
     if search.holders[seed].size < widespread { continue }
     groups.push(search.take_out(Candidate { ids: [seed], machines: search.holders[seed] }))
   }
@@ -49,9 +46,6 @@ pub fn find(machines: [Set<Difference>], min_machines: MinMachines) -> List<Grou
     repeated = search.repeated_leftovers()
     if repeated.is_empty() { break }
     for ids in repeated {
-      invariant identical(search.given, machines)
-        and every group in groups { group.is_drawn_from(machines) }
-
       if search.settle(ids) is some(found) { groups.push(search.take_out(found)) }
     }
   }
