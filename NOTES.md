@@ -9,6 +9,15 @@
   components do. That line can be cataloged as one more component, under a name of its own.
 - Must a machine have all of a group's differences to belong to it? Here three quarters will do, or
   each stray uninstall would split a group. The report says which ones don't apply to it.
+- Should a common lone difference be a group? Here it needs one machine in a hundred, so if 900 of
+  100,000 lack just their antivirus, all 900 are unusual. `--min-machines` alone could decide it, at
+  the price of many more groups.
+- Which of two versions is the newer? Here it's the larger number, so Word 2016 in place of Word 365
+  is headed "an upgrade ahead of the build". The catalog could say instead.
+- Is version "6 beta" the approved version 6? Here it is, since whatever follows a space is ignored,
+  as it has to be in "6.2.1 (4501)".
+- Should machines from several departments that got one build be a single group? Here what they gained
+  is one group, and what each department lost may be another, headed "removed or never arrived".
 
 ## Rules that must always hold
 1. A machine's approved build, with its group differences and its individual differences, gives
@@ -31,7 +40,8 @@
 ## Other rules
 - Machines and roles are matched in any case. Products and suites have to be spelled in the other
   files just as they're defined, and one that isn't defined is an error.
-- A machine or a role that's written in several cases is shown as it's first defined.
+- A machine or a role that's written in several cases is shown as it's first defined. A role that has
+  no build is shown as that machine's last row has it.
 - Cells may be separated by commas, semicolons, tabs or bars. A column that's read can't be there twice.
 - A file that's a broken link, or a link out of the folder, is an error, even if it's optional.
 - A suite with a product's name is refused. So is a machine with two roles, and an exception that has
@@ -39,7 +49,8 @@
 - A catalog name may be nothing but tags, and then fits only names that are nothing but tags.
 - A machine with no role, no build for its role or no inventory rows is listed as not compared. Its
   unrecognized products are still shown.
-- An inventory row with neither a name nor a version only says that the machine was inventoried.
+- An inventory row with neither a name nor a version only says that the machine was inventoried. A
+  name of just spaces is an unrecognized name.
 - A product that a machine lists twice counts once.
 - Each spelling of an unrecognized name is its own item, whatever its versions. No exception can
   excuse it until the catalog gives it one product.

@@ -27,10 +27,10 @@ The folder holds UTF-8 CSV files with headers, as [example/](example) does. Othe
 An exception counts from `from`, which may be blank, through `until`. Write dates as 2027-03-31.
 
 **Names** have to match the catalog word for word. Case, spacing, trademark signs, parentheses,
-commas and lone dashes don't count. In the catalog, `#` stands for any version number, and `3.12.#`
-for any in that series. A `version` of `6` asks for 6 or 6.anything in the inventory's version
-column, and a blank one takes any. Whatever else is installed is shown as unrecognized, in quotes,
-under its original name.
+commas and lone dashes don't count. In the catalog, the word `#` stands for any version number, and
+`3.12.#` for any in that series, but `C#` and `v#` stand only for themselves. A `version` of `6` asks
+for 6 or 6.anything in the inventory's version column, whatever follows after a space, and a blank one
+takes any. Whatever else is installed is shown as unrecognized, in quotes, under its original name.
 
 **Tags** such as `x64` and `en-US` are matched apart from the other words. A catalog row fits only a
 name that has all of the row's tags. Their place, order and repetition don't count, nor do further
@@ -48,12 +48,12 @@ several, it's a tie, and the name is unrecognized. Say that `Firefox`, `Firefox 
 Two rows for different products are refused if they have the same tags, and one name and version
 could fit both. The order of the rows never changes what a name means.
 
-**Groups.** A machine joins a group if it has three quarters of the group's differences, and may be
-in several. Where the report says "but not", that difference isn't counted in this group for those
-machines, because they don't have it, it's excused, or it's in another group. A single difference
-makes a group only if it's also on one machine in a hundred. Machines that would be left unusual with
-just the same two or more differences make a group too, if they're at least a tenth of those that are
-left with the rarest of them.
+**Groups.** A machine joins a group if it has three quarters of the group's differences, not counting
+any that are excused or in another group. It may be in several groups. Where the report says "but
+not", that difference isn't counted in this group for those machines, because they don't have it,
+it's excused, or it's in another group. A single difference makes a group only if it's also on one
+machine in a hundred. Machines that would be left unusual with just the same two or more differences
+make a group too, if they're at least a tenth of those that are left with the rarest of them.
 
 ## How sure it is
 The proofs start once the files have been read, and stop before the report is put into words.
@@ -90,4 +90,5 @@ and rebuild each inventory from the plain report, from `--machine` and from the 
 exceptions, unrecognized names and machines that weren't compared in all three, and the report's
 counts. Another test finds five planted histories among 20,000 noisy machines.
 
-By hand, 100,000 machines with ten million inventory rows took about 4 seconds and 1.3 GB.
+By hand, 100,000 machines with ten million inventory rows took about 4 seconds and 1.3 GB. It's slower
+when machines have many differences: with 100 unrecognized names on each, it took about 45 seconds.
