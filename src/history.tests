@@ -8,7 +8,10 @@ import ./suites { Suite }
 import ./survey { Survey }
 
 // The heading of a group whose one member has just these differences.
-fn title_for(changes: [Difference]) -> Text {
+fn title_for(
+  changes: [Difference],
+  approved: Str = "Word, Excel, Java 17, Python 3.9, CRM",
+) -> Text {
   finance = Build { role: "Finance", products: Frozen.of(products("Word, Excel, SAP, Tax")) }
   defined = Policy {
     catalog: Catalog.new(),
@@ -16,7 +19,7 @@ fn title_for(changes: [Difference]) -> Text {
     builds: Map.of_pairs([("finance", finance)]),
   }
 
-  build = products("Word, Excel, Java 17, Python 3.9, CRM")
+  build = products(approved)
   var installed = build.filter(item => not changes.has(software.missing(item)))
   installed.extend(changes.filter(each => each.change == :extra).map(each => each.software))
   machine = Machine { name: "", role: "Sales", build: Frozen.of(build), installed }
@@ -57,6 +60,73 @@ test "versions are ordered as their numbers are, however they're padded" (
   a = Release("Tool {first.0}.{first.1.zero_pad(widths.0)}")
   b = Release("Tool {second.0}.{second.1.zero_pad(widths.1)}")
   expect (a.version < b.version) == (first < second)
+}
+
+// A drawn product. It's a year by the list that it was drawn from, and not by reading its name.
+data Edition { name: Text, is_year: Bool, numbers: List<Int> }
+
+fn draw_edition(family: Str, edit rng: random.Rng) -> Edition {
+  years = [1990, 1991, 2016, 2021, 2098, 2099]
+  others = [0, 8, 17, 200, 365, 1989, 2100, 20160]
+  is_year = rng.chance(0.5)
+  first = if is_year { years[rng.below(years.size)] } else { others[rng.below(others.size)] }
+  var edition = Edition {
+    name: "{family} {first.zero_pad(rng.below(6))}",
+    is_year,
+    numbers: [first],
+  }
+
+  for _ in 0..rng.below(3) {
+    later = [1, 12, 2016][rng.below(3)]
+    edition.name.add(if rng.chance(0.5) { ".{later}" } else { " ({later})" })
+    edition.numbers.push(later)
+  }
+
+  edition
+}
+
+test "only versions of the same kind make a group behind or ahead" (seed: u64) {
+  var rng = random.new(seed), approved = List<Text>(), extras = List<Difference>()
+  var titles = Set<Text>()
+  for family in ["Word", "7-Zip", "Tool x64"][..1 + rng.below(3)] {
+    own = List.filled_by(1 + rng.below(2), _ => draw_edition(family, edit rng))
+    approved += own.map(each => each.name)
+    for _ in 0..=rng.below(2) {
+      found = draw_edition(family, edit rng)
+      if approved.has(found.name) { continue }
+      extras.push_unique(software.extra(software.product(found.name)))
+      for wanted in own {
+        if found.is_year != wanted.is_year {
+          titles.add("another version of approved software")
+        } else if found.numbers < wanted.numbers {
+          titles.add("an unfinished upgrade")
+        }
+      }
+
+      expected = ["an unfinished upgrade", "another version of approved software"].first_where(
+        title => titles.has(title)
+      ) else "an upgrade ahead of the build"
+      expect title_for(extras, approved.join(", ")) == expected
+    }
+  }
+}
+
+test "most of a group's machines have to agree on what its version is" {
+  (on_365, on_2021, title) = each(
+    (3, 2, "another version of approved software"),
+    (2, 3, "an unfinished upgrade"),
+    (2, 2, "software added outside the build"),
+  )
+  extras = differences("+Word 2016")
+  accounts = List.filled_by(on_365 + on_2021, at => {
+    word = if at < on_365 { "Word 365" } else { "Word 2021" }
+    (build, installed) = (Frozen.of(products(word)), products("{word}, Word 2016"))
+    Account(Machine { name: "", role: word, build, installed }, date("2027-01-07"))
+  })
+
+  members = List.filled_by(accounts.size, machine => Member { machine, shares: extras })
+  defined = Policy { catalog: Catalog.new(), suites: [], builds: Map() }
+  expect guess(Group { differences: extras, members }, accounts, defined).title() == title
 }
 
 test "an unrecognized name isn't taken for an old version" {
