@@ -12,8 +12,6 @@
 - Should a common lone difference be a group? Here it needs one machine in a hundred, so if 900 of
   100,000 lack just their antivirus, all 900 are unusual. `--min-machines` alone could decide it, at
   the price of many more groups.
-- Which of two versions is the newer? Here it's the larger number, so Word 2016 in place of Word 365
-  is headed "an upgrade ahead of the build". The catalog could say instead.
 - Is version "6 beta" the approved version 6? Here it is, since whatever follows a space is ignored,
   as it has to be in "6.2.1 (4501)".
 - Should machines from several departments that got one build be a single group? Here what they gained
@@ -36,6 +34,7 @@
 10. Every machine is either compared, on the report's day, or listed as not compared.
 11. No excused difference is in a group, and every machine with a difference that's neither excused
     nor in a group is listed as unusual.
+12. No group is called behind or ahead because a year was compared with a version that isn't one.
 
 ## Other rules
 - Machines and roles are matched in any case. Products and suites have to be spelled in the other
@@ -61,6 +60,8 @@
 - A group's likely history is a guess. It takes two products for versions of one if their catalog
   names differ only in numbers. Of several builds that fit as well, it names the smallest, and then
   the first by name in any case.
+- A number in a product's name is a word of digits and dots, whose leading zeros don't count. So the
+  first number of "7-Zip 2019" is 2019, and "Word2016" has none.
 - Another build is "in place of their own" if most of the group's machines lack three quarters of the
   products that their own build has and it doesn't, and "on top of their own" if most have as much.
 - Without --on, the day is today in the local time zone.

@@ -55,6 +55,18 @@ it's excused, or it's in another group. A single difference makes a group only i
 machine in a hundred. Machines that would be left unusual with just the same two or more differences
 make a group too, if they're at least a tenth of those that are left with the rarest of them.
 
+**Upgrades.** Names can't always say which of two versions is newer. A product's version is a year if
+the first number in its name, as the report shows it and up to any dot, is from 1990 through 2099. A
+year and a version that isn't one, such as Word 2016 and Word 365, can't be put in order. Of any other
+two, the larger number is taken for the newer. A group that's mostly other versions of approved
+products gets the first of these headings that fits, if most of its machines agree on it:
+
+| Heading | When |
+|-|-|
+| an unfinished upgrade | some extra version is older than an approved one |
+| another version of approved software | some extra version and an approved one can't be put in order |
+| an upgrade ahead of the build | otherwise |
+
 ## How sure it is
 The proofs start once the files have been read, and stop before the report is put into words.
 

@@ -12,6 +12,7 @@ pub type History =
   | expired_exceptions
   | unfinished_upgrade
   | early_upgrade
+  | other_version
   | other_build(role: Text)
   | swapped_build(role: Text)
   | added_build(role: Text)
@@ -25,6 +26,7 @@ pub fn History.title(self) -> Text {
     :expired_exceptions => "exceptions that have expired"
     :unfinished_upgrade => "an unfinished upgrade"
     :early_upgrade => "an upgrade ahead of the build"
+    :other_version => "another version of approved software"
     :other_build(role) => "the {role} build, and some of their own"
     :swapped_build(role) => "the {role} build in place of their own"
     :added_build(role) => "the {role} build on top of their own"
@@ -90,7 +92,7 @@ fn is_most(part: Int, whole: Int) -> Bool { part > 0 and 4 * part >= 3 * whole }
 
 // Most of the differences are other versions of approved products, or the versions they displace.
 fn upgrade(differences: [Difference], build: Set<Software>) -> History? {
-  var involved = Set<Software>(), is_behind = false
+  var involved = Set<Software>(), is_behind = false, is_unordered = false
   for difference in differences {
     if difference.change != :extra or not difference.software.is_recognized { continue }
     found = Release(difference.software.name)
@@ -99,17 +101,22 @@ fn upgrade(differences: [Difference], build: Set<Software>) -> History? {
       if approved.family != found.family { continue }
       if found.version.is_empty() or approved.version.is_empty() { continue }
       involved.extend([item, difference.software])
-      if found.version < approved.version { is_behind = true }
+      if found.is_year != approved.is_year {
+        is_unordered = true  // The names don't say whether Word 2016 came before Word 365.
+      } else if found.version < approved.version {
+        is_behind = true
+      }
     }
   }
 
   explained = differences.count(each => involved.has(each.software))
   if not is_most(explained, differences.size) { return none }
-  if is_behind { :unfinished_upgrade } else { :early_upgrade }
+  if is_behind { return :unfinished_upgrade }
+  if is_unordered { :other_version } else { :early_upgrade }
 }
 
 // A product's name, as its numbers, without leading zeros, and its other words.
-data Release { family: List<Text>, version: List<(Int, Text)> }
+data Release { family: List<Text>, version: List<(Int, Text)>, is_year: Bool }
 
 fn Release.new(name: Str) -> Release {
   words = names.words(name)
@@ -119,6 +126,7 @@ fn Release.new(name: Str) -> Release {
   Release {
     family: words.filter(word => not names.is_number(word)),
     version: parts.map(digits => (digits.size, digits)),  // The length puts 8 before 17.
+    is_year: parts.first()?.to_int() is some(1990..=2099),
   }
 }
 

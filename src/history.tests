@@ -46,6 +46,8 @@ test "weak evidence gets only a plain description" {
     == "software added outside the build"
   expect title_for(differences(each("-CRM, -Java 17", "-Word, -Excel")))
     == "approved software that was removed or never arrived"
+  expect title_for(differences("+Word 1991 (2016).2016"), "Word 2021")
+    == "software added outside the build"
   expect title_for(differences("-CRM, +Tetris")) == "cause unknown"
 }
 
@@ -78,7 +80,7 @@ fn draw_edition(family: Str, edit rng: random.Rng) -> Edition {
 
   for _ in 0..rng.below(3) {
     later = [1, 12, 2016][rng.below(3)]
-    edition.name.add(if rng.chance(0.5) { ".{later}" } else { " ({later})" })
+    edition.name.add(if rng.chance(0.5) { ".{later}" } else { " {later}" })
     edition.numbers.push(later)
   }
 
