@@ -506,6 +506,114 @@ test "years run from 1990 through 2099, up to any dot" with scenarios {
   })
 }
 
+// Of these 2,700 machines, 25 lack their antivirus and 25 their VPN, and 26 have each difference in
+// Java. That's less than one in a hundred.
+fn write_large_fleet() {
+  write_fleet(
+    ["Antivirus", "Java 11", "Java 17", "Java 21", "Java 8", "OS", "VPN"],
+    ["Sales,Antivirus", "Sales,VPN", "Dev,Java 17", "Lab,Java 21", "K,OS"],
+    [
+      Batch { count: 24, installed: ["VPN"] },
+      Batch { count: 1, installed: ["VPN", "mimikatz"] },
+      Batch { count: 25, installed: ["Antivirus"] },
+      Batch { count: 13, role: "Dev", installed: ["Java 11"] },
+      Batch { count: 13, role: "Lab", installed: ["Java 11"] },
+      Batch { count: 13, role: "Dev", installed: ["Java 8"] },
+      Batch { count: 13, role: "Lab", installed: ["Java 8"] },
+      Batch { count: 2598, role: "K", installed: ["OS"] },
+    ],
+    n => n.zero_pad(4),
+  )
+  grant("0001,missing,Antivirus,,2027-01-06,\n0050,missing,VPN,,2027-01-07,")
+}
+
+test "25 machines that lack their antivirus are a group, and 24 that lack a VPN aren't"
+    with scenarios {
+  without_vpn = List.filled_by(24, at => "  00{26 + at} (Sales)\n    missing  VPN").join("\n")
+  expected = """
+    Workstations against their builds on 2027-01-07
+      2,700 machines: 2,599 as approved, 76 explained by groups, 25 unusual
+      155 differences: 129 in groups, 1 excused, 25 unexplained
+
+      Group  Machines  Differences  Likely history
+          1        13            2  an unfinished upgrade
+          2        13            2  an unfinished upgrade
+          3        13            2  an unfinished upgrade
+          4        13            2  an unfinished upgrade
+          5        25            1  approved software that was removed or never arrived
+
+    Group 1: an unfinished upgrade
+      missing  Java 17
+      extra    Java 11
+      Roles: Dev (13)
+      Machines: 0051, 0052, 0053, 0054, 0055, 0056, 0057, 0058, 0059, 0060, 0061, 0062, 0063
+
+    Group 2: an unfinished upgrade
+      missing  Java 21
+      extra    Java 11
+      Roles: Lab (13)
+      Machines: 0064, 0065, 0066, 0067, 0068, 0069, 0070, 0071, 0072, 0073, 0074, 0075, 0076
+
+    Group 3: an unfinished upgrade
+      missing  Java 17
+      extra    Java 8
+      Roles: Dev (13)
+      Machines: 0077, 0078, 0079, 0080, 0081, 0082, 0083, 0084, 0085, 0086, 0087, 0088, 0089
+
+    Group 4: an unfinished upgrade
+      missing  Java 21
+      extra    Java 8
+      Roles: Lab (13)
+      Machines: 0090, 0091, 0092, 0093, 0094, 0095, 0096, 0097, 0098, 0099, 0100, 0101, 0102
+
+    Group 5: approved software that was removed or never arrived
+      missing  Antivirus
+      Roles: Sales (25)
+      Machines: 0001, 0002, 0003, 0004, 0005, 0006, 0007, 0008, 0009, 0010, 0011, 0012, 0013, 0014, 0015,
+          0016, 0017, 0018, 0019, 0020, 0021, 0022, 0023, 0024, 0025
+      Exception expired on: 0001
+
+    Unusual machines
+      0025 (Sales, group 5)
+        extra    "mimikatz" (unrecognized)
+    {without_vpn}
+
+    Excused by exceptions
+      0050 (Sales)
+        missing  VPN [excused until 2027-01-07]
+
+    Unrecognized products
+      "mimikatz" on 1 machine
+
+    """
+  with_tool(() => {
+    write_large_fleet()
+    expect run_command("in --on 2027-01-07") == CommandResult { stdout: expected }
+  })
+}
+
+test "25 machines aren't a group if --min-machines asks for more" with scenarios {
+  expected = """
+    0002 (Sales) on 2027-01-07
+
+    Approved build
+      Antivirus
+      VPN
+
+    Individual differences
+      missing  Antivirus
+
+    Normalized inventory
+      VPN
+
+    """
+  with_tool(() => {
+    write_large_fleet()
+    expect run_command("in --on 2027-01-07 --min-machines 26 --machine 0002")
+      == CommandResult { stdout: expected }
+  })
+}
+
 test "without --on, the date is today's" with scenarios {
   with_tool(() => {
     expect run_command("in").stdout.contains("on {time.date(Clock.now())}\n")
