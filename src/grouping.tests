@@ -135,3 +135,20 @@ test "a set that's on enough machines doesn't leave them unusual, whatever it ov
 test "rare differences that only happen to meet aren't a group" {
   expect outline([(3, "ab"), (40, "a"), (40, "b"), (5000, "")]).is_empty()
 }
+
+// No difference is on one machine in a hundred. Each of a, b, x and y is on at least 26.
+test "a common difference is a group of all its machines, and breaks up no set" (seed: u64) {
+  var rng = random.new(seed), expected = List<Text>()
+  (paired, alone, min_machines) = (13 + rng.below(5), 22 + rng.below(8), 2 + rng.below(30))
+  pairs = ["ax", "ay", "bx", "by"]
+  if paired >= min_machines {
+    expected += pairs.map(pair => "{pair} {paired}")
+  } else if 2 * paired >= min_machines {
+    expected += ["a", "b", "x", "y"].map(letter => "{letter} {2 * paired}")
+  }
+
+  if alone >= 25 and alone >= min_machines { expected.push("z {alone}") }
+
+  kinds = pairs.map(pair => (paired, pair)) + [(alone, "z"), (3500, "")]
+  expect outline(kinds, min_machines).sorted() == expected
+}

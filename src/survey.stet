@@ -49,6 +49,11 @@ pub fn Survey.new(take given: Fleet, today: Date, min_machines: MinMachines) -> 
   claim identical(result.skipped, old given.skipped)
   claim identical(result.unrecognized, old given.unrecognized)
 
+  // No difference is left unexplained on 25 machines, unless that's too few for a group.
+  claim every difference: Difference {
+    result.accounts.count(each => each.leaves_open(difference)) < max(25, min_machines)
+  }
+
   Fleet { machines, skipped, unrecognized } = take given
   var accounts = List<Account>()
   for machine in take machines { accounts.push(Account(machine, today)) }
