@@ -9,9 +9,6 @@
   components do. That line can be cataloged as one more component, under a name of its own.
 - Must a machine have all of a group's differences to belong to it? Here three quarters will do, or
   each stray uninstall would split a group. The report says which ones don't apply to it.
-- Should a common lone difference be a group? Here it needs one machine in a hundred, so if 900 of
-  100,000 lack just their antivirus, all 900 are unusual. `--min-machines` alone could decide it, at
-  the price of many more groups.
 - Is version "6 beta" the approved version 6? Here it is, since whatever follows a space is ignored,
   as it has to be in "6.2.1 (4501)".
 - Should machines from several departments that got one build be a single group? Here what they gained
@@ -35,6 +32,9 @@
 11. No excused difference is in a group, and every machine with a difference that's neither excused
     nor in a group is listed as unusual.
 12. No group is called behind or ahead because a year was compared with a version that isn't one.
+13. No difference is left unexplained on 25 or more machines, unless they're fewer than
+    `--min-machines`.
+14. A group that's made for rule 13 takes no machine or difference from any other group.
 
 ## Other rules
 - Machines and roles are matched in any case. Products and suites have to be spelled in the other

@@ -51,9 +51,15 @@ could fit both. The order of the rows never changes what a name means.
 **Groups.** A machine joins a group if it has three quarters of the group's differences, not counting
 any that are excused or in another group. It may be in several groups. Where the report says "but
 not", that difference isn't counted in this group for those machines, because they don't have it,
-it's excused, or it's in another group. A single difference makes a group only if it's also on one
-machine in a hundred. Machines that would be left unusual with just the same two or more differences
-make a group too, if they're at least a tenth of those that are left with the rarest of them.
+it's excused, or it's in another group. What those groups leave unexplained can make more groups, in
+this order, each of at least `--min-machines`:
+1. A single difference that's on one machine in a hundred.
+2. Machines that are left with just the same two or more differences, if they're at least a tenth of
+   those that are left with the rarest of them.
+3. A single difference that's still on 25 machines, however large the fleet.
+
+Excused differences don't count. Those whose exception has expired do, and so do unrecognized names.
+A machine that has something else unexplained stays unusual for that.
 
 **Upgrades.** Names can't always say which of two versions is newer. A product's version is a year if
 the first number in its name, as the report shows it and up to any dot, is from 1990 through 2099. A
@@ -80,6 +86,8 @@ Proved, for every input:
   force that day. So an expired one excuses nothing. No excused difference goes into a group.
 - The unusual machines are just those with a difference that's neither excused nor in a group, and
   those with most come first.
+- No difference is left that way on 25 or more machines, unless they're fewer than `--min-machines`.
+  That they become one group, and that the other groups stay whole, is only tested.
 - A name that isn't recognized keeps its original spelling. Reusing that answer for the inventory's
   other rows with the same name and version is only tested.
 - A name is only taken for a product if it fits one of that product's rows and has all of its tags,

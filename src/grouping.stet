@@ -3,10 +3,14 @@
 // Each difference in turn, commonest first, is the seed of a set: itself and the differences that
 // go with it. The machines that have most of that set become a group, and what the group explains
 // is taken out of the search. A machine can so be in several groups, one for each of its histories.
-// Last, machines that are left with just the same differences become a group too.
+// Machines that are left with just the same differences become a group too. Last, so does any one
+// difference that's still common.
 import ./software { Difference }
 
 pub type MinMachines = Int where it >= 2
+
+// A difference on this many machines isn't unusual, however large the fleet.
+const common = 25
 
 // `machine` is a position in the list given to `find`. `shares` is the part of the group's
 // differences that applies to it.
@@ -23,35 +27,65 @@ pub spec fn Group.explains(self, machine: Int, difference: Difference) -> Bool {
 // Takes each machine's differences, and returns the groups, with those that explain most first.
 pub fn find(machines: [Set<Difference>], min_machines: MinMachines) -> List<Group> {
   claim every group in result { group.is_drawn_from(machines) }
+  claim every difference: Difference {
+    left_with(difference, machines, result).size < max(common, min_machines)
+  }
 
-  var search = Search(machines, min_machines), groups = List<Group>()
+  var search = Search(machines, min_machines)
   seeds = List.filled_by(search.holders.size, id => id).sorted_by(id => -search.holders[id].size)
+  prove every id in 0..search.holders.size { seeds.has(id) }
   for seed in seeds {
-    while search.best_around(seed) is some(found) { groups.push(search.take_out(found)) }
+    while search.best_around(seed) is some(found) { search.take_out(found) }
   }
 
   // One difference alone is weak evidence of a shared history, so it has to be widespread.
-  widespread = max(min_machines, machines.size.ceil_div(100))
-  for seed in seeds {
-    if search.holders[seed].size < widespread { continue }
-    groups.push(search.take_out(Candidate { ids: [seed], machines: search.holders[seed] }))
-  }
+  search.take_out_lone(seeds, max(machines.size.ceil_div(100), min_machines))
 
   // Sets that share their differences evenly hide one another from every seed. The first set of
   // each round always settles, so this ends.
   loop {
-    invariant identical(search.given, machines)
-      and every group in groups { group.is_drawn_from(machines) }
+    invariant identical(search.given, machines) and search.holders.size == seeds.size
 
     repeated = search.repeated_leftovers()
     if repeated.is_empty() { break }
     for ids in repeated {
-      if search.settle(ids) is some(found) { groups.push(search.take_out(found)) }
+      if search.settle(ids) is some(found) { search.take_out(found) }
     }
   }
 
-  groups.sort_by(group => -group.explained())
-  groups
+  // This comes last, or it would break up those sets.
+  search.take_out_lone(seeds, max(common, min_machines))
+  prove every id in 0..search.holders.size { seeds.has(id) }
+  prove every holding in search.holders { holding.size < max(common, min_machines) }
+
+  search.groups.sort_by(group => -group.explained())
+  prove every difference: Difference {
+    left_with(difference, machines, search.groups).size < max(common, min_machines)
+  } by {
+    few_are_left(search, difference, max(common, min_machines))
+  }
+
+  search.groups
+}
+
+// The machines that have this difference, and no group to explain it.
+pub spec fn left_with(
+  difference: Difference,
+  machines: [Set<Difference>],
+  groups: [Group],
+) -> [Int] {
+  range_list(0, machines.size).filter(machine => is_left(machine, difference, machines, groups))
+}
+
+pub spec fn is_left(
+  machine: Int,
+  difference: Difference,
+  machines: [Set<Difference>],
+  groups: [Group],
+) -> Bool {
+  0 <= machine < machines.size
+    and machines[machine].has(difference)
+    and every group in groups { not group.explains(machine, difference) }
 }
 
 // Whether each member's shares are differences of its machine, and of this group.
@@ -71,10 +105,21 @@ type Search {
   differences: List<Difference>,
   open: List<List<DifferenceId>>,
   holders: List<List<Int>>,
+  groups: List<Group> = [],
   min_machines: MinMachines,
   given: ProofOnly<List<Set<Difference>>>,  // Each machine's differences at the start.
 }
   claim is_within(@open, @differences, @given)
+  claim every group in @groups { group.is_drawn_from(@given) }
+  // Every difference has an id, and only a group takes it out of the two views.
+  claim every had in @given {
+    every difference in had { @differences.has(difference) }
+  }
+  claim @holders.size == @differences.size and every id, difference in @differences {
+    every machine, ids in @open {
+      if is_left(machine, difference, @given, @groups) { ids.has(id) and @holders[id].has(machine) }
+    }
+  }
 
 // Whether each machine really has the differences that are open for it.
 spec fn is_within(
@@ -93,6 +138,17 @@ spec fn all_have(holding: [Int], difference: Difference, given: [Set<Difference>
   every machine in holding { 0 <= machine < given.size and given[machine].has(difference) }
 }
 
+// A difference is left on no more machines than it has holders.
+proof fn few_are_left(search: Search, difference: Difference, limit: Int) {
+  require limit > 0, every holding in search.holders { holding.size < limit }
+  claim left_with(difference, search.given, search.groups).size < limit
+
+  left = left_with(difference, search.given, search.groups)
+  if search.differences.find(difference) is some(id) {
+    pigeonhole(left, machine => machine, search.holders[id])
+  }
+}
+
 // Both lists are sorted.
 data Candidate { ids: List<DifferenceId>, machines: List<Int> }
 
@@ -102,16 +158,23 @@ fn Search.new(machines: [Set<Difference>], min_machines: MinMachines) -> Search 
   var holders_of = Map<Difference, List<Int>>()
   for machine, differences in machines {
     invariant every key, holding in holders_of { all_have(holding, key, machines) }
+    invariant every done in 0..machine {
+      every key in machines[done] { holders_of.get(key) is some(holding) and holding.has(done) }
+    }
 
     for difference in differences { holders_of.get_or_insert(difference, []).push(machine) }
   }
 
   // Ids follow the names, so that no tie is settled by the order of the input.
   differences = software.in_order(holders_of.keys())
+  prove every key, _ in holders_of { differences.has(key) }
   holders = differences.map(difference => holders_of[difference])
   var open = List.filled(machines.size, List<DifferenceId>())
   for id, holding in holders {
     invariant is_within(open, differences, machines)
+    invariant every done in 0..id {
+      every machine in holders[done] { 0 <= machine < open.size and open[machine].has(done) }
+    }
 
     prove all_have(holding, differences[id], machines)
     for machine in holding { open[machine].push(id) }
@@ -190,12 +253,41 @@ fn Search.saving(self, found: Candidate) -> Int {
   explained - departures - found.ids.size - found.machines.size
 }
 
-fn Search.take_out(edit self, found: Candidate) -> Group {
-  claim identical(@given, old @given) and result.is_drawn_from(@given)
+// Makes a group of each seed that's open on at least `needed` machines.
+fn Search.take_out_lone(edit self, seeds: [DifferenceId], needed: MinMachines) {
+  claim identical(@given, old @given) and @holders.size == old @holders.size
+  claim every seed in seeds { @holders.get(seed) is some(left) and left.size < needed }
+
+  for seed in seeds {
+    if @holders[seed].size < needed { continue }
+    @take_out(Candidate { ids: [seed], machines: @holders[seed] })
+  }
+}
+
+fn Search.take_out(edit self, found: Candidate) {
+  claim identical(@given, old @given) and @holders.size == old @holders.size
+  claim every id, had in old @holders { @holders[id].size <= had.size }
+  claim every id in found.ids {
+    every machine in @holders[id] {
+      (old @holders)[id].has(machine) and not found.machines.has(machine)
+    }
+  }
 
   ids = Set.of(found.ids)
   var members = List<Member>()
-  for machine in found.machines {
+  for at, machine in found.machines {
+    invariant every each, had in old @open {
+      every id in had {
+        if ids.has(id) and found.machines[..at].has(each) {
+          any member in members {
+            member.machine == each and member.shares.has(@differences[id])
+          }
+        } else {
+          @open[each].has(id)
+        }
+      }
+    }
+
     invariant every member in members {
       0 <= member.machine < @given.size and every difference in member.shares {
         @given[member.machine].has(difference)
@@ -209,9 +301,18 @@ fn Search.take_out(edit self, found: Candidate) -> Group {
   }
 
   machines = Set.of(found.machines)
-  for id in ids { @holders[id].retain(machine => not machines.has(machine)) }
+  for at, id in found.ids {
+    invariant @holders.size == old @holders.size and every each, had in old @holders {
+      @holders[each].size <= had.size and every machine: Int {
+        @holders[each].has(machine)
+          == (had.has(machine) and not (found.ids[..at].has(each) and machines.has(machine)))
+      }
+    }
 
-  Group { differences: found.ids.map(id => @differences[id]), members }
+    @holders[id].retain(machine => not machines.has(machine))
+  }
+
+  @groups.push(Group { differences: found.ids.map(id => @differences[id]), members })
 }
 
 // Counts how many of the chosen lists each number is in.

@@ -55,8 +55,19 @@ test "a machine with three quarters of a group joins it, for just what it has" {
   expect group.members.size == 9 and letters_of(group.members[8].shares) == "abd"
 }
 
-test "a lone difference has to be on one machine in a hundred" {
+test "a lone difference has to be on one machine in a hundred, or on 25" {
   expect outline([(10, "a"), (9, "b"), (3, "xy"), (978, "")]) == ["a 10", "xy 3"]
+  expect outline([(25, "a"), (24, "b"), (3, "xy"), (4948, "")]) == ["a 25", "xy 3"]
+  expect outline([(900, "a"), (1, "b"), (99_099, "")]) == ["a 900"]
+}
+
+test "machines that have a difference in another group don't count toward the 25" {
+  expect outline([(20, "ab"), (24, "a"), (5000, "")]) == ["ab 20"]
+  expect outline([(20, "ab"), (25, "a"), (5000, "")]) == ["ab 20", "a 25"]
+}
+
+test "what machines have beside a common difference stays unexplained" {
+  expect outline([(2, "abz"), (2, "ab"), (10, "a"), (10, "b"), (23, "z"), (5000, "")]) == ["z 25"]
 }
 
 test "planted histories are found whole, among overlaps and noise" {
@@ -133,7 +144,8 @@ test "a set that's on enough machines doesn't leave them unusual, whatever it ov
 }
 
 test "rare differences that only happen to meet aren't a group" {
-  expect outline([(3, "ab"), (40, "a"), (40, "b"), (5000, "")]).is_empty()
+  expect outline([(3, "ab"), (40, "a"), (40, "b"), (5000, "")]) == ["a 43", "b 43"]
+  expect outline([(2, "ab"), (22, "a"), (22, "b"), (5000, "")], min_machines: 2).is_empty()
 }
 
 // No difference is on one machine in a hundred. Each of a, b, x and y is on at least 26.

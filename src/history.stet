@@ -83,7 +83,7 @@ fn plain_guess(differences: [Difference]) -> History {
 
 fn guess_from_build(differences: [Difference], build: Set<Software>, defined: Policy) -> History {
   upgrade(differences, build)
-    else other_build(differences, build, defined.builds.values())
+    else other_build(differences, build, defined)
     else incomplete_suite(differences, build, defined)
     else plain_guess(differences)
 }
@@ -131,7 +131,10 @@ fn Release.new(name: Str) -> Release {
 }
 
 // Most of the differences lead toward another build, and they bring in most of what it adds.
-fn other_build(differences: [Difference], own: Set<Software>, builds: [Build]) -> History? {
+fn other_build(differences: [Difference], own: Set<Software>, defined: Policy) -> History? {
+  if differences.size < 2 { return none }  // There can be thousands of such groups, and of builds.
+
+  builds = defined.builds.values()
   var best: History? = none, best_size = 1  // A single product isn't a build.
   for other in builds.sorted_by(each => (each.products.size, unicode.name_key(each.role))) {
     toward =

@@ -58,7 +58,8 @@ pub fn Survey.new(take given: Fleet, today: Date, min_machines: MinMachines) -> 
   var accounts = List<Account>()
   for machine in take machines { accounts.push(Account(machine, today)) }
 
-  groups = grouping.find(accounts.map(each => each.unexplained()), min_machines)
+  unexplained = accounts.map(each => each.unexplained())
+  groups = grouping.find(unexplained, min_machines)
   for at, group in groups {
     invariant every done in 0..at {
       every member in groups[done].members { is_filed(member, done + 1, accounts) }
@@ -67,7 +68,34 @@ pub fn Survey.new(take given: Fleet, today: Date, min_machines: MinMachines) -> 
     file_group(edit accounts, group, at + 1)
   }
 
+  prove every difference: Difference {
+    accounts.count(each => each.leaves_open(difference))
+      <= grouping.left_with(difference, unexplained, groups).size
+  } by {
+    open_is_left(difference, accounts, unexplained, groups)
+  }
+
   Survey { today, accounts, groups, skipped, unrecognized }
+}
+
+proof fn open_is_left(
+  difference: Difference,
+  accounts: [Account],
+  machines: [Set<Difference>],
+  groups: [Group],
+) {
+  require accounts.size <= machines.size
+  require every at, each in accounts {
+    if each.leaves_open(difference) { grouping.is_left(at, difference, machines, groups) }
+  }
+
+  claim accounts.count(each => each.leaves_open(difference))
+    <= range_list(0, accounts.size)
+      .filter(machine => grouping.is_left(machine, difference, machines, groups)).size
+
+  if accounts.size > 0 {
+    open_is_left(difference, accounts[..accounts.size - 1], machines, groups)
+  }
 }
 
 // Moves each member's shares into the group, in that member's account.
