@@ -1,18 +1,7 @@
 # Notes
 
 ## Open questions
-- SPEC.md gives no file formats. The program reads a folder of CSV files, which README.md describes.
-- Where does an excused difference go in "build + group + individual = inventory"? Here it's an
-  individual difference that's marked as excused, so the approved build is just the role's.
-- Does an exception still count on its last day? Here it does.
-- Does a suite's own line in the inventory show that the suite is installed? Here only its
-  components do. That line can be cataloged as one more component, under a name of its own.
-- Must a machine have all of a group's differences to belong to it? Here three quarters will do, or
-  each stray uninstall would split a group. The report says which ones don't apply to it.
-- Is version "6 beta" the approved version 6? Here it is, since whatever follows a space is ignored,
-  as it has to be in "6.2.1 (4501)".
-- Should machines from several departments that got one build be a single group? Here what they gained
-  is one group, and what each department lost may be another, headed "removed or never arrived".
+None.
 
 ## Rules that must always hold
 1. A machine's approved build, with its group differences and its individual differences, gives
@@ -50,10 +39,14 @@
   unrecognized products are still shown.
 - An inventory row with neither a name nor a version only says that the machine was inventoried. A
   name of just spaces is an unrecognized name.
+- Only its components show that a suite is installed, and not its own line in the inventory. That
+  line can be cataloged as one more component, under a name of its own.
 - A product that a machine lists twice counts once.
 - Each spelling of an unrecognized name is its own item, whatever its versions. No exception can
   excuse it until the catalog gives it one product.
 - An exception for a suite covers each of its components separately.
+- An excused difference is an individual difference that's marked as excused, so a machine's approved
+  build is just its role's.
 - A machine whose differences are all excused counts as approved.
 - An exception that matches no difference isn't reported.
 - The plain report writes an invisible or control character as <U+200B>. The JSON has the name as it is.
@@ -64,4 +57,6 @@
   first number of "7-Zip 2019" is 2019, and "Word2016" has none.
 - Another build is "in place of their own" if most of the group's machines lack three quarters of the
   products that their own build has and it doesn't, and "on top of their own" if most have as much.
+- When machines from several departments get one build, what they gained is one group, and what each
+  department lost may be another, headed "approved software that was removed or never arrived".
 - Without --on, the day is today in the local time zone.

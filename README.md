@@ -24,13 +24,15 @@ The folder holds UTF-8 CSV files with headers, as [example/](example) does. Othe
 | inventory.csv | machine, name, and optionally version | something installed |
 | exceptions.csv (optional) | machine, allows, product, from, until, and optionally reason | leave for a product or suite to be `extra` or `missing` |
 
-An exception counts from `from`, which may be blank, through `until`. Write dates as 2027-03-31.
+An exception counts from `from`, which may be blank, through `until`, including that last day. Write
+dates as 2027-03-31.
 
 **Names** have to match the catalog word for word. Case, spacing, trademark signs, parentheses,
 commas and lone dashes don't count. In the catalog, the word `#` stands for any version number, and
 `3.12.#` for any in that series, but `C#` and `v#` stand only for themselves. A `version` of `6` asks
 for 6 or 6.anything in the inventory's version column, whatever follows after a space, and a blank one
-takes any. Whatever else is installed is shown as unrecognized, in quotes, under its original name.
+takes any. So `6.2.1 (4501)` and `6 beta` both count as 6. Whatever else is installed is shown as
+unrecognized, in quotes, under its original name.
 
 **Tags** such as `x64` and `en-US` are matched apart from the other words. A catalog row fits only a
 name that has all of the row's tags. Their place, order and repetition don't count, nor do further
@@ -111,4 +113,5 @@ exceptions, unrecognized names and machines that weren't compared in all three, 
 counts. Another test finds five planted histories among 20,000 noisy machines.
 
 By hand, 100,000 machines with ten million inventory rows took about 4 seconds and 1.3 GB. It's slower
-when machines have many differences: with 100 unrecognized names on each, it took about 45 seconds.
+when machines have many differences: with 100 unrecognized names on each, it took about 75 seconds
+and 5 GB.
