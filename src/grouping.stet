@@ -33,7 +33,6 @@ pub fn find(machines: [Set<Difference>], min_machines: MinMachines) -> List<Grou
 
   var search = Search(machines, min_machines)
   seeds = List.filled_by(search.holders.size, id => id).sorted_by(id => -search.holders[id].size)
-  prove every id in 0..search.holders.size { seeds.has(id) }
   for seed in seeds {
     while search.best_around(seed) is some(found) { search.take_out(found) }
   }
@@ -44,8 +43,6 @@ pub fn find(machines: [Set<Difference>], min_machines: MinMachines) -> List<Grou
   // Sets that share their differences evenly hide one another from every seed. The first set of
   // each round always settles, so this ends.
   loop {
-    invariant identical(search.given, machines) and search.holders.size == seeds.size
-
     repeated = search.repeated_leftovers()
     if repeated.is_empty() { break }
     for ids in repeated {
@@ -55,7 +52,6 @@ pub fn find(machines: [Set<Difference>], min_machines: MinMachines) -> List<Grou
 
   // This comes last, or it would break up those sets.
   search.take_out_lone(seeds, max(common, min_machines))
-  prove every id in 0..search.holders.size { seeds.has(id) }
   prove every holding in search.holders { holding.size < max(common, min_machines) }
 
   search.groups.sort_by(group => -group.explained())

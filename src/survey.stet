@@ -78,6 +78,7 @@ pub fn Survey.new(take given: Fleet, today: Date, min_machines: MinMachines) -> 
   Survey { today, accounts, groups, skipped, unrecognized }
 }
 
+// Counting the accounts that leave a difference open finds no more than the search left with it.
 proof fn open_is_left(
   difference: Difference,
   accounts: [Account],
