@@ -18,12 +18,18 @@ None.
 8. Adding to a recognized name a tag that no catalog row has never changes its product.
 9. The order of the catalog's rows never changes what a name means.
 10. Every machine is either compared, on the report's day, or listed as not compared.
-11. No excused difference is in a group, and every machine with a difference that's neither excused
-    nor in a group is listed as unusual.
+11. No excused or routine difference is in a group, and every machine with a difference that isn't
+    excused, routine or in a group is listed as unusual.
 12. No group is called behind or ahead because a year was compared with a version that isn't one.
 13. No difference is left unexplained on 25 or more machines, unless they're fewer than
     `--min-machines`.
 14. A group that's made for rule 13 takes no machine or difference from any other group.
+15. Software is routine only where a row in force for that machine's role fits it. Nothing missing is
+    ever routine, and no `name` row covers a recognized product.
+16. The groups' machines and differences, and the unusual machines, are just what they'd be if the
+    routine software weren't installed.
+17. Routine software is set aside, and never lost: rules 1 and 4 hold for it too.
+18. With `--strict`, routine.csv isn't read, and every answer is what it is without that file.
 
 ## Other rules
 - Machines and roles are matched in any case. Products and suites have to be spelled in the other
@@ -47,8 +53,15 @@ None.
 - An exception for a suite covers each of its components separately.
 - An excused difference is an individual difference that's marked as excused, so a machine's approved
   build is just its role's.
-- A machine whose differences are all excused counts as approved.
+- A machine whose differences are all excused or routine counts as approved.
 - An exception that matches no difference isn't reported.
+- routine.csv needs all five of its columns. A row that fits nothing isn't reported.
+- Kinds are told apart by their spelling, so "Drivers" and "drivers" are two.
+- A routine row doesn't give way to one with more tags, as a catalog row does. Only the kinds decide.
+- In a routine name, only a word's last `*` can be a wildcard, and what comes before it stands for
+  itself. So `KB*` fits "KB", and `**` and `#*` are allowed, for a word that begins with `*` or `#`.
+  Such a word never fits a tag: `x*` doesn't fit "x64".
+- A routine name with no words but tags, or none at all, as in "(R)", is refused. `3.12.#` isn't.
 - The plain report writes an invisible or control character as <U+200B>. The JSON has the name as it is.
 - A group's likely history is a guess. It takes two products for versions of one if their catalog
   names differ only in numbers. Of several builds that fit as well, it names the smallest, and then
