@@ -3,7 +3,7 @@ import ./names { Name }
 import ./software { Software }
 
 // A word of a spelling. `#` is the series of all numbers, and `3.12.#` is the series 3.12.
-type Word = exact(Text) | series(Text)
+pub type Word = exact(Text) | series(Text)
 
 // One way that a product appears in the inventory. `series` is for the inventory's version column.
 data Spelling { product: Text, words: List<Word>, tags: Set<Text>, series: Text }
@@ -244,7 +244,7 @@ fn Spelling.clashes_with(self, other: Spelling) -> Bool {
     and other.tags == @tags
 }
 
-fn Word.fits(self, word: Str) -> Bool {
+pub fn Word.fits(self, word: Str) -> Bool {
   match self {
     :exact(text) => word == text
     :series(series) => names.is_number(word) and names.is_in_series(word, series)
@@ -261,7 +261,7 @@ fn Word.overlaps(self, other: Word) -> Bool {
 
 fn series_overlap(a: Str, b: Str) -> Bool { names.is_in_series(a, b) or names.is_in_series(b, a) }
 
-fn read_word(word: Str) -> Word {
+pub fn read_word(word: Str) -> Word {
   if word == "#" { return :series("") }
   if word.strip_suffix(".#") is some(series) and names.is_number(series) { return :series(series) }
   :exact(word)
