@@ -2,6 +2,7 @@
 // Grouping only moves differences within an account, so no mistake there can lose or invent one.
 import time { Date }
 import ./exceptions { Exception, Standing }
+import ./routine { Routine }
 import ./software { Difference, Software, extra, missing }
 
 pub data Machine {
@@ -17,6 +18,7 @@ pub type Account {
   pub readonly today: Date,
   pub readonly grouped: Map<Difference, Int>,  // Each has the number of its group.
   pub readonly individual: Set<Difference>,
+  pub readonly routine: Map<Difference, Text> = Map(),  // Each has its kind.
 }
   // The build, the group differences and the individual differences give exactly the inventory.
   claim every item: Software {
@@ -33,6 +35,12 @@ pub type Account {
   }
   // No excused difference is in a group.
   claim every difference, _ in @grouped { not @machine.is_excused(difference, @today) }
+  // A routine difference is an individual one, so it's in no group. An exception in force wins.
+  claim every difference, _ in @routine {
+    @individual.has(difference) and not @machine.is_excused(difference, @today)
+  }
+  // Nothing missing is ever routine.
+  claim every difference, _ in @routine { difference.change == :extra }
 
 spec fn Account.lists(self, difference: Difference) -> Bool {
   @grouped.has(difference) or @individual.has(difference)
@@ -53,45 +61,58 @@ pub spec fn Machine.is_excused(self, difference: Difference, today: Date) -> Boo
   }
 }
 
-// Whether the machine has this difference, and neither a group nor an exception accounts for it.
+// Whether the machine has this difference, and it isn't in a group, routine or excused.
 pub spec fn Account.leaves_open(self, difference: Difference) -> Bool {
   @machine.really_has(difference)
     and not @grouped.has(difference)
+    and not @routine.has(difference)
     and not @machine.is_excused(difference, @today)
 }
 
 // Compares a machine with its build. Every difference starts as an individual one.
 pub fn Account.new(take machine: Machine, today: Date) -> Account {
   claim identical(result.machine, old machine) and result.today == today
-  claim result.grouped.is_empty()
+  claim result.grouped.is_empty() and result.routine.is_empty()
 
   lacks = machine.build.difference(machine.installed).map(item => missing(item))
   adds = machine.installed.difference(machine.build).map(item => extra(item))
   Account { machine, today, grouped: Map(), individual: Set.of(lacks + adds) }
 }
 
+// Marks the individual differences that are routine.
+pub fn Account.set_aside(edit self, edit declared: Routine) {
+  for difference in @individual {
+    kind = declared.kind_of(difference, @machine.role, @today) else continue
+    if exceptions.standing(difference, @machine.granted, @today) is :excused(_) { continue }
+    @routine[difference] = kind
+  }
+}
+
 pub fn Account.standing(self, difference: Difference) -> Standing {
   claim (result is :excused(_)) == @machine.is_excused(difference, @today)
 
+  if @routine.get(difference) is some(kind) { return :routine(kind) }
   exceptions.standing(difference, @machine.granted, @today)
 }
 
-// The differences that neither a group nor an exception accounts for.
+// The differences that aren't in a group, routine or excused.
 pub fn Account.unexplained(self) -> Set<Difference> {
   claim every difference: Difference { result.has(difference) == @leaves_open(difference) }
 
-  // A difference whose exceptions have all expired doesn't drop out of sight.
+  // A difference whose exceptions have all expired doesn't drop out of sight, unless it's routine.
   claim every difference in @individual {
     result.has(difference)
+      or @routine.has(difference)
       or @machine.granted.any(each => each.allows == difference and @today <= each.until)
   }
 
-  @individual.filter(difference => @standing(difference) is not :excused(_))
+  @individual.filter(difference => @standing(difference) is :expired(_) | :unexcused)
 }
 
 pub fn Account.move_to_group(edit self, difference: Difference, number: Int) {
   require @individual.has(difference)
-  proved require not @machine.is_excused(difference, @today)
+  proved require not @machine.is_excused(difference, @today) and not @routine.has(difference)
+  claim identical(@routine, old @routine)
   claim identical(@machine, old @machine) and @today == old @today
   claim @grouped.get(difference) == number and not (old @grouped).has(difference)
   claim every other: Difference {

@@ -6,7 +6,8 @@ import ./software { Difference }
 pub data Exception { allows: Difference, from: Date? = none, until: Date, reason: Text = "" }
 
 // `expired` is as much a fault as `unexcused`, and only adds how the fault came about.
-pub type Standing = excused(Exception) | expired(Exception) | unexcused
+// Only an account knows that a difference is `routine`.
+pub type Standing = excused(Exception) | routine(kind: Text) | expired(Exception) | unexcused
 
 fn Exception.is_in_force(self, today: Date) -> Bool { (@from else today) <= today <= @until }
 

@@ -41,6 +41,7 @@ pub data DifferenceEntry {
   group: Int? = none,
   excused_until: Date? = none,
   exception_ended: Date? = none,
+  routine: Text? = none,
 }
 
 pub data UnrecognizedEntry { name: Text, versions: List<Text>, machines: List<Text> }
@@ -100,6 +101,7 @@ fn filed_entries(subject: Account, differences: [Difference]) -> List<Difference
 
     match subject.standing(difference) {
       :excused(exception) => entry.excused_until = exception.until
+      :routine(kind) => entry.routine = kind
       :expired(exception) => entry.exception_ended = exception.until
       :unexcused => {}
     }

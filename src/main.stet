@@ -10,16 +10,18 @@ import ./fleet { Fleet }
 import ./grouping { MinMachines }
 import ./policy { Policy }
 import ./report
+import ./routine
 import ./sheet { BadInput, Sheet }
 import ./survey { Survey }
 
 // Compares workstations with their approved builds, and groups the differences.
 data Options {
   folder: cli.File,  // the folder that has the CSV files
-  on: Date?,  // judge exceptions as of this day, such as 2027-03-31, and not today
+  on: Date?,  // judge exceptions and routine.csv by this day, such as 2027-03-31, and not today
   min_machines: MinMachines = 3,  // the fewest machines that make a group
   machine: Text?,  // show this machine's build, differences and inventory
   json: Bool,  // print the whole report as JSON
+  strict: Bool,  // for an audit: don't read routine.csv, and set nothing aside
 } where not json or machine is none, "--json and --machine can't be used together"
 
 Options is cli.Cli {
@@ -42,9 +44,12 @@ fn local_date() -> Date { zone.local(system.time_zone()).to_local(Clock.now()).d
 
 fn run(options: Options) -> Text {
   // The survey is for the day that --on gives, or else for today.
-  claim before Survey.new(_, today, _) {
+  claim before Survey.new(_, today, _, _) {
     if options.on is some(day) { today == day } else { local_date returned today }
   }
+
+  // An audit sets nothing aside.
+  claim before Survey.new(_, _, _, used) { not options.strict or used.is_empty() }
 
   folder = options.folder.path()
   defined = Policy.read(
@@ -52,6 +57,8 @@ fn run(options: Options) -> Text {
     read_optional_sheet(folder, "suites.csv"),
     read_sheet(folder, "builds.csv"),
   )
+  declared = if options.strict { none } else { read_optional_sheet(folder, "routine.csv") }
+  rules = if declared is some(given) { routine.read_rules(given, defined) } else { [] }
   workstations = Fleet.read(
     defined,
     read_sheet(folder, "machines.csv"),
@@ -59,7 +66,7 @@ fn run(options: Options) -> Text {
     read_optional_sheet(folder, "exceptions.csv"),
   )
 
-  found = Survey(workstations, options.on else local_date(), options.min_machines)
+  found = Survey(workstations, options.on else local_date(), options.min_machines, rules)
   if options.machine is some(name) {
     return report.one_machine(name, found, defined.suites) else fail UnknownMachine { name }
   }

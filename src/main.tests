@@ -661,3 +661,122 @@ test "a reader that goes away ends the tool with 141" with scenarios {
     expect process.wait_for_exit(1m) == 141
   })
 }
+
+fn write_rows(file: Str, rows: [Str]) { write_file("in/{file}.csv", "{rows.join("\n")}\n") }
+
+// Firefox is routine everywhere. Planning, until 7 January, and Nmap are routine in Engineering.
+fn write_tools_fleet() {
+  write_rows("catalog", [
+    "product,name,version",
+    "Chrome,Google Chrome,",
+    "Firefox,Mozilla Firefox,",
+    "Project,Microsoft Project,",
+    "Visio,Microsoft Visio,",
+  ])
+  write_rows("suites", ["suite,component", "Planning,Project", "Planning,Visio"])
+  write_rows("builds", ["role,product", "Engineering,Chrome", "Sales,Chrome"])
+  write_rows("machines", ["machine,role", "E-1,Engineering", "E-2,Engineering", "S-1,Sales"])
+  write_rows("inventory", [
+    "machine,name,version",
+    "E-1,Mozilla Firefox,",
+    "E-1,Microsoft Project,",
+    "E-1,Microsoft Visio,",
+    "E-1,Nmap 7.95,7.95",
+    "E-2,Google Chrome,",
+    "E-2,Mozilla Firefox,",
+    "E-2,Microsoft Visio,",
+    "S-1,Google Chrome,",
+    "S-1,Nmap 7.95,7.95",
+  ])
+  write_rows("exceptions", [
+    "machine,allows,product,from,until,reason",
+    "E-2,extra,Firefox,,2027-03-31,testing",
+    "E-2,extra,Visio,,2026-12-31,diagrams",
+  ])
+  write_rows("routine", [
+    "kind,role,product,name,until",
+    "Browsers,,Firefox,,",
+    "Browsers,,Chrome,,",
+    "Tools,engineering,Planning,,2027-01-07",
+    "Tools,Engineering,,Nmap #,",
+  ])
+}
+
+test "--machine marks routine differences, and joins them into suites" with scenarios {
+  expected = """
+    E-1 (Engineering) on 2027-01-07
+
+    Approved build
+      Chrome
+
+    Individual differences
+      missing  Chrome
+      extra    Firefox [routine: Browsers]
+      extra    Planning (suite of Project, Visio) [routine: Tools]
+      extra    "Nmap 7.95" (unrecognized) [routine: Tools]
+
+    Normalized inventory
+      Planning (suite of Project, Visio)
+      Firefox
+      "Nmap 7.95" (unrecognized)
+
+    """
+  with_tool(() => {
+    write_tools_fleet()
+    expect run_command("in --on 2027-01-07 --machine E-1") == CommandResult { stdout: expected }
+  })
+}
+
+test "the JSON gives a routine difference's kind, and still every unrecognized name"
+    with scenarios {
+  expected = `{"date":"2027-01-08","builds":{"Engineering":["Chrome"],"Sales":["Chrome"]},`
+    + `"groups":[],"machines":[{"name":"E-1","role":"Engineering","suites":["Planning"],`
+    + `"group_differences":[],"individual_differences":[`
+    + `{"change":"missing","name":"Chrome","recognized":true},`
+    + `{"change":"extra","name":"Firefox","recognized":true,"routine":"Browsers"},`
+    + `{"change":"extra","name":"Nmap 7.95","recognized":false,"routine":"Tools"},`
+    + `{"change":"extra","name":"Project","recognized":true},`
+    + `{"change":"extra","name":"Visio","recognized":true}]},`
+    + `{"name":"E-2","role":"Engineering","suites":[],"group_differences":[],`
+    + `"individual_differences":[`
+    + `{"change":"extra","name":"Firefox","recognized":true,"excused_until":"2027-03-31"},`
+    + `{"change":"extra","name":"Visio","recognized":true,"exception_ended":"2026-12-31"}]},`
+    + `{"name":"S-1","role":"Sales","suites":[],"group_differences":[],`
+    + `"individual_differences":[{"change":"extra","name":"Nmap 7.95","recognized":false}]}],`
+    + `"unrecognized":[{"name":"Nmap 7.95","versions":["7.95"],"machines":["E-1","S-1"]}],`
+    + `"not_compared":[]}`
+  with_tool(() => {
+    write_tools_fleet()
+    expect run_command("in --on 2027-01-08 --json") == CommandResult { stdout: "{expected}\n" }
+  })
+}
+
+test "--strict doesn't read routine.csv, whatever the other options" with scenarios {
+  options = each("", "--json", "--machine E-2", "--min-machines 2")
+  with_tool(() => {
+    write_tools_fleet()
+    strict = run_command("in --on 2027-01-07 --strict {options}")
+    expect strict.exit_code == 0 and strict != run_command("in --on 2027-01-07 {options}")
+
+    write_file("in/routine.csv", [u8(0xff)])
+    expect run_command("in --on 2027-01-07 --strict {options}") == strict
+
+    write_rows("routine", ["kind,role,product,name,until"])
+    expect run_command("in --on 2027-01-07 {options}") == strict
+  })
+}
+
+test "a mistake in routine.csv is refused with its line" with scenarios {
+  (rows, message) = each(
+    (
+      "Drivers,,,* Driver,\nRuntimes,,,* # (x64),",
+      `line 3: the name "* # (x64)" needs a word that isn't *, # or a tag`,
+    ),
+    ("Drivers,Slaes,,* Driver,2026-12-31", `line 2: the role "Slaes" has no build`),
+  )
+  with_tool(() => {
+    write_rows("routine", ["kind,role,product,name,until", rows])
+    expect report_on(["Chrome,Google Chrome,"], ["Google Chrome,"])
+      == refusal("routine.csv, {message}")
+  })
+}

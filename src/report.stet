@@ -74,7 +74,7 @@ fn section(heading: Str, lines: [Text]) -> List<Text> {
 }
 
 fn excused(subject: Account) -> Set<Difference> {
-  subject.individual.difference(subject.unexplained())
+  subject.individual.filter(each => subject.standing(each) is :excused(_))
 }
 
 fn summary(found: Survey, unusual: Int) -> List<Text> {
@@ -83,6 +83,11 @@ fn summary(found: Survey, unusual: Int) -> List<Text> {
   grouped = found.accounts.sum(each => each.grouped.size)
   individual = found.accounts.sum(each => each.individual.size)
   allowed = found.accounts.sum(each => excused(each).size)
+  routine = found.accounts.sum(each => each.routine.size)
+
+  var filed: List<(Int, Str)> = [(grouped, "in groups"), (allowed, "excused")]
+  if routine > 0 { filed.push((routine, "routine")) }
+  filed.push((individual - allowed - routine, "unexplained"))
 
   var lines: List<Text> = [
     breakdown(compared.with_noun("machine", "machines"), [
@@ -90,11 +95,7 @@ fn summary(found: Survey, unusual: Int) -> List<Text> {
       (compared - approved - unusual, "explained by groups"),
       (unusual, "unusual"),
     ]),
-    breakdown((grouped + individual).with_noun("difference", "differences"), [
-      (grouped, "in groups"),
-      (allowed, "excused"),
-      (individual - allowed, "unexplained"),
-    ]),
+    breakdown((grouped + individual).with_noun("difference", "differences"), filed),
   ]
   if not found.skipped.is_empty() {
     lines.push("{found.skipped.size.with_noun("other machine", "other machines")} not compared")

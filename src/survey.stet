@@ -3,6 +3,7 @@ import time { Date }
 import ./account { Account }
 import ./fleet { Fleet, Sightings, Skipped }
 import ./grouping { Group, Member, MinMachines }
+import ./routine { Routine, Rule }
 import ./software { Difference }
 
 // A group's members are positions in `accounts`. Its number is its own position plus one.
@@ -39,7 +40,12 @@ spec fn are_explained(accounts: [Account], groups: [Group]) -> Bool {
   }
 }
 
-pub fn Survey.new(take given: Fleet, today: Date, min_machines: MinMachines) -> Survey {
+pub fn Survey.new(
+  take given: Fleet,
+  today: Date,
+  min_machines: MinMachines,
+  rules: [Rule] = [],
+) -> Survey {
   // Every machine has an account, is left as it was given, and is judged by the day that was given.
   claim result.today == today and result.accounts.size == old given.machines.size
   claim every at, machine in old given.machines {
@@ -55,8 +61,12 @@ pub fn Survey.new(take given: Fleet, today: Date, min_machines: MinMachines) -> 
   }
 
   Fleet { machines, skipped, unrecognized } = take given
-  var accounts = List<Account>()
-  for machine in take machines { accounts.push(Account(machine, today)) }
+  var accounts = List<Account>(), declared = Routine(rules)
+  for machine in take machines {
+    var opened = Account(machine, today)
+    opened.set_aside(edit declared)
+    accounts.push(opened)
+  }
 
   unexplained = accounts.map(each => each.unexplained())
   groups = grouping.find(unexplained, min_machines)
@@ -104,6 +114,7 @@ fn file_group(edit accounts: List<Account>, group: Group, number: Int) {
   proved require every member in group.members {
     0 <= member.machine < accounts.size and every difference in member.shares {
       not accounts[member.machine].machine.is_excused(difference, accounts[member.machine].today)
+        and not accounts[member.machine].routine.has(difference)
     }
   }
 
@@ -128,6 +139,7 @@ spec fn only_files(group: Group, number: Int, before: [Account], after: [Account
   after.size == before.size and every at, was in before {
     identical(after[at].machine, was.machine)
       and after[at].today == was.today
+      and identical(after[at].routine, was.routine)
       and every difference: Difference {
         after[at].grouped.get(difference) == was.grouped.get(difference)
           or (not was.grouped.has(difference)

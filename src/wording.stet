@@ -49,6 +49,7 @@ pub fn difference_lines(differences: [Difference], known: [Suite]) -> List<Text>
 pub fn remark(standing: Standing) -> Text {
   match standing {
     :excused(exception) => " [excused until {terms(exception)}]"
+    :routine(kind) => " [routine: {kind}]"
     :expired(exception) => " [exception ended {terms(exception)}]"
     :unexcused => ""
   }
