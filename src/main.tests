@@ -780,3 +780,231 @@ test "a mistake in routine.csv is refused with its line" with scenarios {
       == refusal("routine.csv, {message}")
   })
 }
+
+test "an exception in force wins over a routine row, and an expired one is ignored" with scenarios {
+  expected = """
+    Workstations against their builds on 2027-01-07
+      3 machines: 1 as approved, 0 explained by groups, 2 unusual
+      8 differences: 0 in groups, 1 excused, 5 routine, 2 unexplained
+
+    Unusual machines
+      E-1 (Engineering)
+        missing  Chrome
+      S-1 (Sales)
+        extra    "Nmap 7.95" (unrecognized)
+
+    Excused by exceptions
+      E-2 (Engineering)
+        extra    Firefox [excused until 2027-03-31: testing]
+
+    Unrecognized products
+      "Nmap 7.95" on 2 machines, version 7.95
+
+    Routine software
+      Browsers on 1 machine
+        Firefox on 1 machine
+      Tools on 2 machines
+        Visio on 2 machines
+        "Nmap 7.95" (unrecognized) on 1 machine
+        Project on 1 machine
+
+    """
+  with_tool(() => {
+    write_tools_fleet()
+    expect run_command("in --on 2027-01-07") == CommandResult { stdout: expected }
+  })
+}
+
+fn write_drivers_fleet() {
+  write_rows("catalog", [
+    "product,name,version",
+    "Chrome,Google Chrome,",
+    "Zoom 5,Zoom,5",
+    "Zoom 6,Zoom,6",
+  ])
+  write_rows("builds", ["role,product", "Sales,Chrome", "Sales,Zoom 6"])
+  write_rows("machines", [
+    "machine,role", "WS-1,Sales", "WS-2,Sales", "WS-3,Sales", "WS-4,Sales", "WS-5,Sales",
+    "WS-6,Sales",
+  ])
+  write_rows("inventory", [
+    "machine,name,version",
+    "WS-1,Google Chrome,131",
+    "WS-1,Zoom,5.9",
+    "WS-2,Google Chrome,131",
+    "WS-2,Zoom,5.9",
+    "WS-3,Google Chrome,131",
+    "WS-3,Zoom,5.9",
+    "WS-4,Google Chrome,131",
+    "WS-4,Zoom,6.2",
+    "WS-5,Google Chrome,131",
+    "WS-5,Zoom,6.2",
+    "WS-6,Google Chrome,131",
+    "WS-6,Zoom,6.2",
+    "WS-1,Security Update for Windows (KB5001),",
+    "WS-4,Security Update for Windows (KB5002),",
+    "WS-6,Security Update for Windows (KB5002),",
+    "WS-4,Dell Audio Driver,2.0",
+    "WS-5,Dell Audio Driver,2.1",
+    "WS-6,Dell Audio Driver,2.1",
+    "WS-5,Dell USB Dock Driver (x64),1.0",
+    "WS-6,mimikatz,2.2",
+  ])
+  write_rows("routine", [
+    "kind,role,product,name,until",
+    "Updates,,,Security Update for Windows KB*,",
+    "Drivers,,,Dell * Driver,",
+  ])
+}
+
+test "drivers and updates make no group, and no machine unusual" with scenarios {
+  expected = """
+    Workstations against their builds on 2027-01-07
+      6 machines: 2 as approved, 3 explained by groups, 1 unusual
+      14 differences: 6 in groups, 0 excused, 7 routine, 1 unexplained
+
+      Group  Machines  Differences  Likely history
+          1         3            2  an unfinished upgrade
+
+    Group 1: an unfinished upgrade
+      missing  Zoom 6
+      extra    Zoom 5
+      Roles: Sales (3)
+      Machines: WS-1, WS-2, WS-3
+
+    Unusual machines
+      WS-6 (Sales)
+        extra    "mimikatz" (unrecognized)
+
+    Unrecognized products
+      "mimikatz" on 1 machine, version 2.2
+
+    Routine software
+      Drivers on 3 machines
+        "Dell Audio Driver" (unrecognized) on 3 machines
+        "Dell USB Dock Driver (x64)" (unrecognized) on 1 machine
+      Updates on 3 machines
+        "Security Update for Windows (KB5002)" (unrecognized) on 2 machines
+        "Security Update for Windows (KB5001)" (unrecognized) on 1 machine
+
+    """
+  with_tool(() => {
+    write_drivers_fleet()
+    expect run_command("in --on 2027-01-07") == CommandResult { stdout: expected }
+  })
+}
+
+test "--strict reports drivers and updates like anything else" with scenarios {
+  expected = """
+    Workstations against their builds on 2027-01-07
+      6 machines: 0 as approved, 2 explained by groups, 4 unusual
+      14 differences: 9 in groups, 0 excused, 5 unexplained
+
+      Group  Machines  Differences  Likely history
+          1         3            2  an unfinished upgrade
+          2         3            1  software added outside the build
+
+    Group 1: an unfinished upgrade
+      missing  Zoom 6
+      extra    Zoom 5
+      Roles: Sales (3)
+      Machines: WS-1, WS-2, WS-3
+
+    Group 2: software added outside the build
+      extra    "Dell Audio Driver" (unrecognized)
+      Roles: Sales (3)
+      Machines: WS-4, WS-5, WS-6
+
+    Unusual machines
+      WS-6 (Sales, group 2)
+        extra    "Security Update for Windows (KB5002)" (unrecognized)
+        extra    "mimikatz" (unrecognized)
+      WS-1 (Sales, group 1)
+        extra    "Security Update for Windows (KB5001)" (unrecognized)
+      WS-4 (Sales, group 2)
+        extra    "Security Update for Windows (KB5002)" (unrecognized)
+      WS-5 (Sales, group 2)
+        extra    "Dell USB Dock Driver (x64)" (unrecognized)
+
+    Unrecognized products
+      "Dell Audio Driver" on 3 machines, version 2.0, 2.1
+      "Security Update for Windows (KB5002)" on 2 machines
+      "Dell USB Dock Driver (x64)" on 1 machine, version 1.0
+      "Security Update for Windows (KB5001)" on 1 machine
+      "mimikatz" on 1 machine, version 2.2
+
+    """
+  with_tool(() => {
+    write_drivers_fleet()
+    expect run_command("in --on 2027-01-07 --strict") == CommandResult { stdout: expected }
+  })
+}
+
+fn write_lookalike_fleet() {
+  write_rows("catalog", ["product,name,version", "Chrome,Google Chrome,", "Visio,Microsoft Visio,"])
+  write_rows("builds", ["role,product", "Sales,Chrome"])
+  write_rows("machines", ["machine,role", "WS-1,Sales", "WS-2,Lab"])
+  write_rows("inventory", [
+    "machine,name",
+    "WS-1,Google Chrome",
+    "WS-1,Microsoft Visio (x64)",
+    "WS-1,Microsoft Visual C++ 2013 (x64)",
+    "WS-1,Microsoft Visual C++ 2013 (x86)",
+    "WS-1,MICROSOFT(R) ODBC Driver - x64",
+    "WS-1,x64 Driver",
+    "WS-1,Audio Driver Booster",
+    "WS-1,HP Audio Driver",
+    "WS-1,KB5001",
+    "WS-1,KB5001 Remover",
+    "WS-2,HP Audio Driver",
+    "WS-2,HP Dock Driver",
+  ])
+  write_rows("routine", [
+    "kind,role,product,name,until",
+    "Runtimes,,,Microsoft * (x64),",
+    "Drivers,,,* Driver,",
+    "Updates,,,KB*,",
+  ])
+}
+
+test "names that only look routine, or are on no compared machine, stay unrecognized"
+    with scenarios {
+  expected = """
+    Workstations against their builds on 2027-01-07
+      1 machine: 0 as approved, 0 explained by groups, 1 unusual
+      9 differences: 0 in groups, 0 excused, 4 routine, 5 unexplained
+      1 other machine not compared
+
+    Unusual machines
+      WS-1 (Sales)
+        extra    "Audio Driver Booster" (unrecognized)
+        extra    "KB5001 Remover" (unrecognized)
+        extra    "Microsoft Visual C++ 2013 (x86)" (unrecognized)
+        extra    Visio
+        extra    "x64 Driver" (unrecognized)
+
+    Unrecognized products
+      "Audio Driver Booster" on 1 machine
+      "HP Dock Driver" on 1 machine
+      "KB5001 Remover" on 1 machine
+      "Microsoft Visual C++ 2013 (x86)" on 1 machine
+      "x64 Driver" on 1 machine
+
+    Not compared
+      WS-2: its role, Lab, has no build
+
+    Routine software
+      Drivers on 1 machine
+        "HP Audio Driver" (unrecognized) on 1 machine
+        "MICROSOFT(R) ODBC Driver - x64" (unrecognized) on 1 machine
+      Runtimes on 1 machine
+        "Microsoft Visual C++ 2013 (x64)" (unrecognized) on 1 machine
+      Updates on 1 machine
+        "KB5001" (unrecognized) on 1 machine
+
+    """
+  with_tool(() => {
+    write_lookalike_fleet()
+    expect run_command("in --on 2027-01-07") == CommandResult { stdout: expected }
+  })
+}

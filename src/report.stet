@@ -4,7 +4,7 @@ import ./account { Account }
 import ./grouping { Group }
 import ./history
 import ./policy { Policy }
-import ./software { Difference }
+import ./software { Difference, Software }
 import ./suites { Suite }
 import ./survey { Survey }
 import ./wording { difference_lines, name_lines, software_lines }
@@ -21,10 +21,12 @@ pub fn whole_fleet(found: Survey, defined: Policy) -> Text {
   unusual_lines = unusual.flat_map(each => machine_lines(each, each.unexplained(), known))
   excused_lines = found.accounts.flat_map(each => machine_lines(each, excused(each), known))
   skipped_lines = found.skipped.map(each => "{each.name}: {each.gap.reason()}")
+  kinds = tally_routine(found.accounts)
   paragraphs.push(section("Unusual machines", unusual_lines))
   paragraphs.push(section("Excused by exceptions", excused_lines))
-  paragraphs.push(section("Unrecognized products", unrecognized_lines(found)))
+  paragraphs.push(section("Unrecognized products", unrecognized_lines(found, kinds)))
   paragraphs.push(section("Not compared", skipped_lines))
+  paragraphs.push(section("Routine software", routine_lines(kinds)))
   page(paragraphs)
 }
 
@@ -170,12 +172,59 @@ fn remarked_lines(subject: Account, differences: [Difference], known: [Suite]) -
   lines
 }
 
-fn unrecognized_lines(found: Survey) -> List<Text> {
-  names = found.unrecognized.keys().sorted()
+fn unrecognized_lines(found: Survey, kinds: Map<Text, Tally>) -> List<Text> {
+  left_out = wholly_routine(found, kinds)
+  names = found.unrecognized.keys().filter(name => not left_out.has(name)).sorted()
   names.sorted_by(name => -found.unrecognized[name].machines.size).map(name => {
     seen = found.unrecognized[name]
-    line = "\"{name}\" on {seen.machines.size.with_noun("machine", "machines")}"
+    line = "\"{name}\" {on_machines(seen.machines.size)}"
     if seen.versions.is_empty() { return line }
     "{line}, version {seen.versions.keys().sorted().join(", ")}"
   })
 }
+
+// On how many machines one kind of software is routine, and each item of that kind.
+data Tally { machines: Int = 0, items: Map<Software, Int> = Map() }
+
+fn tally_routine(accounts: [Account]) -> Map<Text, Tally> {
+  var kinds = Map<Text, Tally>()
+  for subject in accounts {
+    var counted = Set<Text>()
+    for difference, kind in subject.routine {
+      edit tally = kinds.get_or_insert(kind, Tally {})
+      if counted.add(kind) { tally.machines += 1 }
+      tally.items.increment(difference.software)
+    }
+  }
+
+  kinds
+}
+
+// The names that "Routine software" shows, and that are routine on every compared machine that has
+// them.
+fn wholly_routine(found: Survey, kinds: Map<Text, Tally>) -> Set<Text> {
+  var counts = Map<Text, Int>()  // A name's kind can differ from role to role.
+  for _, tally in kinds {
+    for item, count in tally.items {
+      if not item.is_recognized { counts.get_or_insert(item.name, 0) += count }
+    }
+  }
+
+  skipped = Set.of(found.skipped.map(each => each.name))
+  counts.retain((name, count) => {
+    count == found.unrecognized[name].machines.count(machine => not skipped.has(machine))
+  })
+
+  Set.of(counts.keys())
+}
+
+fn routine_lines(kinds: Map<Text, Tally>) -> List<Text> {
+  kinds.keys().sorted().flat_map(kind => {
+    tally = kinds[kind]
+    items = tally.items.keys().sorted().sorted_by(item => -tally.items[item])
+    lines = items.map(item => "{wording.item_name(item)} {on_machines(tally.items[item])}")
+    section("{kind} {on_machines(tally.machines)}", lines)
+  })
+}
+
+fn on_machines(count: Int) -> Text { "on {count.with_noun("machine", "machines")}" }

@@ -32,8 +32,12 @@ fn suite_line(suite: Suite) -> Text {
   "{suite.name} (suite of {suite.components.map(item => item.name).sorted().join(", ")})"
 }
 
+pub fn item_name(item: Software) -> Text {
+  if item.is_recognized { item.name } else { "\"{item.name}\" (unrecognized)" }
+}
+
 fn item_line(item: Software, known: [Suite]) -> Text {
-  if not item.is_recognized { return "\"{item.name}\" (unrecognized)" }
+  if not item.is_recognized { return item_name(item) }
   owners = known.filter(suite => suite.components.has(item)).map(suite => suite.name)
   if owners.is_empty() { item.name } else { "{item.name} (part of {owners.join(", ")})" }
 }
