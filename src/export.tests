@@ -80,3 +80,27 @@ test "the order of the rows changes nothing" (seed: u64) {
   first = outputs(machines, edit rng)
   expect outputs(machines, edit rng) == first
 }
+
+test "the JSON marks just what's routine, and loses none of it" (seed: u64) {
+  var rng = random.new(seed)
+  (drawn, declared) = (samples.generate(edit rng), samples.draw_declarations(edit rng))
+  (found, defined) = samples.surveyed(drawn, edit rng, declared)
+  document = json.decode<Document>(to_json(found, defined))
+  expect document.unrecognized == json.decode<Document>(outputs(drawn, edit rng).0).unrecognized
+
+  for at, machine in samples.compared(drawn) {
+    entry = document.machines[at]
+    differences = entry.group_differences + entry.individual_differences
+    expect machine.rebuilt(differences.map(each => each.drift())) == machine.installed()
+    expect entry.group_differences.all(each => each.routine is none)
+
+    kinds = machine.routine(declared)
+    for difference in differences {
+      drift = difference.drift()
+      ended = if kinds.has(drift.meaning) { none } else { machine.exception_ended(drift) }
+      expect difference.routine == kinds.get(drift.meaning)
+      expect difference.excused_until == day(machine.excused_until(drift))
+      expect difference.exception_ended == day(ended)
+    }
+  }
+}

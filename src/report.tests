@@ -1,6 +1,6 @@
 // Reads the plain report back as a person would, and checks it against generated fleets.
 import random
-import ./samples { Drift, Workstation }
+import ./samples { Declaration, Drift, Workstation }
 
 // A page's paragraphs by their headings, without their indentation and with wrapped lists rejoined.
 fn sections(printed: Str) -> Map<Text, List<Text>> {
@@ -285,4 +285,76 @@ test "generated fleets reach the report's rarer lines" {
     ",\n      WS-",
   ]
   expect phrases.filter(phrase => not reports.any(each => each.contains(phrase))).is_empty()
+}
+
+// A generated fleet that has a routine.csv, and its report.
+data RoutineSample { machines: List<Workstation>, declared: List<Declaration>, printed: Text }
+
+fn RoutineSample.new(edit rng: random.Rng) -> RoutineSample {
+  (machines, declared) = (samples.generate(edit rng), samples.draw_declarations(edit rng))
+  (found, defined) = samples.surveyed(machines, edit rng, declared)
+  RoutineSample { machines, declared, printed: whole_fleet(found, defined) }
+}
+
+test "groups and unusual machines are as if the routine software weren't installed" (seed: u64) {
+  var rng = random.new(seed)
+  RoutineSample { machines, declared, printed } = RoutineSample(edit rng)
+  stripped = machines.map(machine => {
+    kinds = machine.routine(declared)
+    Workstation {
+      ..machine,
+      listings: machine.listings.filter(each => not kinds.has(each.meaning)),
+    }
+  })
+
+  (found, defined) = samples.surveyed(stripped, edit rng)
+  (actual, expected) = (sections(printed), sections(whole_fleet(found, defined)))
+  top = "Workstations against their builds on 2027-01-05"
+  changed = [top, "Unrecognized products", "Routine software"]
+  expect actual.filter((heading, _) => not changed.has(heading))
+    == expected.filter((heading, _) => not changed.has(heading))
+  expect actual[top][0] == expected[top][0]
+
+  set_aside = machines.sum(each => each.routine(declared).size)
+  var counts = expected[top][1].words().filter_map(word => word.to_int())
+  counts[0] += set_aside
+  if set_aside > 0 { counts.insert(3, set_aside) }
+  expect actual[top][1].words().filter_map(word => word.to_int()) == counts
+}
+
+test "routine software is listed by kind, with the machines where it's routine" (seed: u64) {
+  var rng = random.new(seed)
+  RoutineSample { machines, declared, printed } = RoutineSample(edit rng)
+  marked = machines.map(each => each.routine(declared))
+  var expected = List<Text>()
+  for kind in Set.of(marked.flat_map(kinds => kinds.values())).keys().sorted() {
+    holders = marked.count(kinds => kinds.values().has(kind))
+    expected.push("{kind} on {holders.with_noun("machine", "machines")}")
+
+    items = marked.flat_map(kinds => kinds.filter((_, each) => each == kind).keys())
+    ranked = items.group_by(meaning => meaning).map((meaning, alike) => {
+      name = copy meaning.trim_prefix("?")
+      shown = if name == meaning { name } else { "\"{name}\" (unrecognized)" }
+      (-alike.size, name, "  {shown} on {alike.size.with_noun("machine", "machines")}")
+    })
+
+    expected += ranked.sorted().map(each => each.2)
+  }
+
+  expect lines_under("Routine software", printed) == expected
+}
+
+test "an unrecognized name is only left out if it's shown as routine wherever it's compared" (
+  seed: u64,
+) {
+  var rng = random.new(seed)
+  RoutineSample { machines, declared, printed } = RoutineSample(edit rng)
+  (found, defined) = samples.surveyed(machines, edit rng)
+  expected = lines_under("Unrecognized products", whole_fleet(found, defined)).filter(line => {
+    meaning = "?{line[1..].cut('"').0}"
+    holders = samples.compared(machines).filter(each => each.installed().has(meaning))
+    holders.is_empty() or holders.any(each => not each.routine(declared).has(meaning))
+  })
+
+  expect lines_under("Unrecognized products", printed) == expected
 }

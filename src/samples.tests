@@ -4,6 +4,7 @@ import random
 import ./fleet { Fleet }
 import ./helpers { date }
 import ./policy { Policy }
+import ./routine
 import ./sheet { Sheet }
 import ./survey { Survey }
 
@@ -41,6 +42,22 @@ pub fn written_day(day: Int) -> Text { "2027-01-{day.zero_pad(2)}" }
 // A difference: "extra" or "missing", and a meaning.
 pub data Drift { change: Text, meaning: Text }
 pub data Grant { change: Text, product: Text, from: Int?, until: Int, reason: Text }
+
+// A row of routine.csv, and the meanings that its product or name covers.
+pub data Declaration { kind: Text, role: Text, cells: Text, covers: List<Text>, until: Int? }
+
+const targets: List<(Text, List<Text>)> = [
+  ("Excel,", ["Excel"]),
+  ("Zoom,", ["Zoom"]),
+  ("Java 8,", ["Java 8"]),
+  ("Office Pro,", ["Access", "Excel", "Word"]),
+  (",zoom", ["?Zoom"]),
+  (",Excel", ["?Excel"]),
+  (",MS *", ["?MS Word Viewer"]),
+  (",Tet*", ["? tetris ", "?TETRIS"]),
+  (",Tetris (x64)", []),
+  (",Java #", []),
+]
 
 pub data Workstation {
   name: Text,
@@ -96,6 +113,19 @@ pub fn Workstation.excused_until(self, drift: Drift) -> Int? {
 pub fn Workstation.exception_ended(self, drift: Drift) -> Int? {
   if @excused_until(drift) is not none { return none }
   @grants_for(drift).map(grant => grant.until).filter(day => day < today).max()
+}
+
+// The kind of each meaning that's routine on this machine.
+pub fn Workstation.routine(self, declared: [Declaration]) -> Map<Text, Text> {
+  if @gap() is not none { return Map() }
+  in_force =
+    declared.filter(row => (row.role == "" or row.role == @role) and (row.until else 31) >= today)
+  Map.of_pairs(@installed().filter_map(meaning => {
+    if builds[@role].has(meaning) { return none }
+    if @excused_until(Drift { change: "extra", meaning }) is not none { return none }
+    kind = try in_force.filter(row => row.covers.has(meaning)).map(row => row.kind).min()
+    some((meaning, kind))
+  }))
 }
 
 pub fn compared(machines: [Workstation]) -> List<Workstation> {
@@ -155,13 +185,30 @@ fn draw_grant(edit rng: random.Rng) -> Grant {
   }
 }
 
+pub fn draw_declarations(edit rng: random.Rng) -> List<Declaration> {
+  List.filled_by(rng.below(16), _ => {
+    (cells, covers) = targets[rng.below(targets.size)]
+    Declaration {
+      kind: pick(["Drivers", "Tools", "apps"], edit rng),
+      role: pick(["", "Sales", "Lab", "Kiosk"], edit rng),
+      cells,
+      covers,
+      until: if rng.below(2) == 0 { none } else { some(today - 1 + rng.below(3)) },
+    }
+  })
+}
+
 fn shuffled(header: Str, take rows: List<Text>, edit rng: random.Rng) -> Sheet {
   rng.shuffle(edit rows)
   Sheet { name: "test", text: "{header}\n{rows.join("\n")}" }
 }
 
 // Writes the files with their rows in some order, and has the program read and survey them.
-pub fn surveyed(machines: [Workstation], edit rng: random.Rng) -> (Survey, Policy) {
+pub fn surveyed(
+  machines: [Workstation],
+  edit rng: random.Rng,
+  declared: [Declaration] = [],
+) -> (Survey, Policy) {
   spellings: List<Text> = [
     "Word,MS Word,", "Excel,MS Excel,", "Access,MS Access,",
     "Java 8,Java 8.#,", "Java 17,Java 17.#,", "Zoom,Zoom,6",
@@ -195,7 +242,13 @@ pub fn surveyed(machines: [Workstation], edit rng: random.Rng) -> (Survey, Polic
     shuffled("machine,name,version", inventory, edit rng),
     shuffled("machine,allows,product,from,until,reason", granted, edit rng),
   )
-  (Survey(workstations, date(written_day(today)), 3), defined)
+  rows = declared.map(row => {
+    until = row.until.map(day => written_day(day)) else ""
+    "{row.kind},{in_any_case(row.role, edit rng)},{row.cells},{until}"
+  })
+
+  rules = routine.read_rules(shuffled("kind,role,product,name,until", rows, edit rng), defined)
+  (Survey(workstations, date(written_day(today)), 3, rules), defined)
 }
 
 fn in_any_case(name: Str, edit rng: random.Rng) -> Text {
