@@ -75,3 +75,13 @@ test "matching agrees with a slow model on every short name" {
     }
   }
 }
+
+test "the index finds just the patterns that fit" {
+  written = phrases(["a", "a*", "é*", "1.#", "#", "*", "x64"], 3).map(words => words.join(" "))
+  index = Index(written.filter_map(each => Pattern.parse(each)))
+  for words in phrases(["a", "ab", "éa", "1.2", "12", "x64"], 3) {
+    name = Name(words.join(" "))
+    expect index.fitting(name).sorted().map(at => index.patterns[at])
+      == index.patterns.filter(pattern => pattern.fits(name))
+  }
+}

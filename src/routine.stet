@@ -2,26 +2,23 @@
 import time { Date }
 import unicode
 import ./names { Name }
-import ./patterns { Pattern }
+import ./patterns { Index, Pattern }
 import ./policy { Policy }
 import ./sheet { Row, Sheet }
-import ./software { Difference, Software }
+import ./software { Difference }
 
 // A row of routine.csv. Its role is spelled as its build's is, and `until` is its last day.
 pub data Rule { kind: Text, role: Text? = none, target: Target, until: Date? = none }
 
-// A suite has been replaced by its components.
-pub type Target = products(Set<Software>) | names(Pattern)
+pub type Target = product(Text) | names(Pattern)
 
+// A suite's row gives a rule for each component.
 pub fn read_rules(given: Sheet, defined: Policy) -> List<Rule> {
   var rules = List<Rule>()
   given.each_row(["kind", "role", "product", "name", "until"], row => {
-    rules.push(Rule {
-      kind: row.filled("kind"),
-      role: read_role(row, defined),
-      target: read_target(row, defined),
-      until: if row.trimmed("until").is_empty() { none } else { some(row.date("until")) },
-    })
+    (kind, role) = (row.filled("kind"), read_role(row, defined))
+    until = if row.trimmed("until").is_empty() { none } else { some(row.date("until")) }
+    for target in read_targets(row, defined) { rules.push(Rule { kind, role, target, until }) }
   })
 
   rules
@@ -35,46 +32,57 @@ fn read_role(row: Row, defined: Policy) -> Text? {
   build.role
 }
 
-fn read_target(row: Row, defined: Policy) -> Target {
+fn read_targets(row: Row, defined: Policy) -> List<Target> {
   name = row.trimmed("name")
   if name.is_empty() == row.trimmed("product").is_empty() {
     fail row.mistake("it needs either a product or a name, and not both")
   }
 
-  if name.is_empty() { return :products(defined.products_in(row)) }
+  if name.is_empty() {
+    return defined.products_in(row).map(item => Target.product(item.name))
+  }
+
   pattern = Pattern.parse(name)
     else fail row.mistake("the name \"{name}\" needs a word that isn't *, # or a tag")
-  :names(pattern)
+  [:names(pattern)]
 }
 
-// Tells which differences are routine. Most software is on many machines, so each item is matched
-// against the rules just once.
-pub type Routine { pub readonly rules: List<Rule>, fitting: Map<Software, List<Int>> = Map() }
+// Tells which differences are routine. Most names are on many machines, and a pattern may be
+// repeated for many roles, so no name is matched against a pattern twice.
+pub type Routine {
+  by_target: Map<Target, List<Rule>>,
+  index: Index,
+  by_pattern: List<List<Rule>>,           // The rules for each of the index's patterns.
+  fitting: Map<Text, List<Int>> = Map(),  // The index's answers so far.
+}
 
-pub fn Routine.new(take rules: List<Rule>) -> Routine { Routine { rules } }
+pub fn Routine.new(rules: [Rule]) -> Routine {
+  by_target = rules.group_by(rule => rule.target)
+  index = Index(by_target.keys().filter_map(target => {
+    if target is :names(pattern) { some(pattern) } else { none }
+  }))
+
+  Routine { by_target, index, by_pattern: index.patterns.map(each => by_target[:names(each)]) }
+}
 
 // The kind of routine software that this difference is, for that role on that day, if it's any.
 pub fn Routine.kind_of(edit self, difference: Difference, role: Str, today: Date) -> Text? {
-  if @rules.is_empty() or difference.change == :missing { return none }
+  if difference.change == :missing { return none }
 
-  item = difference.software
-  positions = @fitting.get_or_insert_by(item, () => find_fitting(@rules, item))
-  at = try positions.first_where(at => @rules[at].is_in_force(role, today))
-  @rules[at].kind
-}
-
-// The positions of the rules that fit, in the order of their kinds.
-fn find_fitting(rules: [Rule], item: Software) -> List<Int> {
-  name = Name(item.name)
-  positions = List.filled_by(rules.size, at => at).filter(at => rules[at].target.fits(item, name))
-  positions.sorted_by(at => rules[at].kind[..])
-}
-
-fn Target.fits(self, item: Software, name: Name) -> Bool {
-  match self {
-    :products(listed) => listed.has(item)
-    :names(pattern) => not item.is_recognized and pattern.fits(name)
+  name = difference.software.name
+  if difference.software.is_recognized {
+    return first_kind(try @by_target.get(:product(name)), role, today)
   }
+
+  if @by_pattern.is_empty() { return none }
+  positions = @fitting.get_or_insert_by(name, () => @index.fitting(Name(name)))
+  positions.filter_map(at => first_kind(@by_pattern[at], role, today)).min()
+}
+
+fn first_kind(rules: [Rule], role: Str, today: Date) -> Str? {
+  rules
+    .filter_map(rule => if rule.is_in_force(role, today) { some(rule.kind[..]) } else { none })
+    .min()
 }
 
 fn Rule.is_in_force(self, role: Str, today: Date) -> Bool {

@@ -53,3 +53,15 @@ approved software that was removed or never arrived
 the Role 3 build on top of their own
 software added outside the build
 END
+
+# Two hundred routine rows, of which one fits the last group and the others fit every oddity.
+awk 'BEGIN {
+  print "kind,role,product,name,until"
+  print "Helpers,,,* Helper #,"
+  for (i = 0; i < 199; i++) print "Oddities,,,Oddity " i "*,"
+}' > routine.csv
+
+"$PROGRAM" . > shorter
+sed '$d' histories > expected
+sed -n 's/^Group [0-9]*: //p' shorter | diff expected -
+test "$(grep -x -e 'Unrecognized products' -e 'Routine software' shorter)" = 'Routine software'
