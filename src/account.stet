@@ -2,7 +2,7 @@
 // Grouping only moves differences within an account, so no mistake there can lose or invent one.
 import time { Date }
 import ./exceptions { Exception, Standing }
-import ./routine { Routine }
+import ./routine { Routine, Rule }
 import ./software { Difference, Software, extra, missing }
 
 pub data Machine {
@@ -79,9 +79,48 @@ pub fn Account.new(take machine: Machine, today: Date) -> Account {
   Account { machine, today, grouped: Map(), individual: Set.of(lacks + adds) }
 }
 
+// Whether the account has just the routine differences and kinds that these rules give it.
+pub spec fn Account.follows(self, rules: [Rule]) -> Bool {
+  every difference: Difference {
+    if @machine.really_has(difference) and not @machine.is_excused(difference, @today) {
+      routine.is_kind(@routine.get(difference), rules, difference, @machine.role, @today)
+    }
+  }
+}
+
+// A machine is left with just what it would be if its routine software weren't installed.
+pub proof fn routine_is_as_if_absent(actual: Account, without: Account) {
+  require actual.grouped.is_empty(), without.grouped.is_empty(), without.routine.is_empty()
+  require identical(without.machine, Machine {
+    ..actual.machine,
+    installed: without.machine.installed,
+  })
+
+  require without.today == actual.today
+  require every item: Software {
+    without.machine.installed.has(item)
+      == (actual.machine.installed.has(item) and not actual.routine.has(extra(item)))
+  }
+
+  claim actual.unexplained() == without.unexplained()
+}
+
 // Marks the individual differences that are routine.
 pub fn Account.set_aside(edit self, edit declared: Routine) {
+  proved require @grouped.is_empty() and @routine.is_empty()
+  claim identical(@machine, old @machine) and @today == old @today and @grouped.is_empty()
+  claim @follows(declared.rules) and identical(declared.rules, old declared.rules)
+
   for difference in @individual {
+    invariant identical(declared.rules, old declared.rules)
+    invariant every each: Difference {
+      if @individual.has(each) and not _rest.has(each) and not @machine.is_excused(each, @today) {
+        routine.is_kind(@routine.get(each), declared.rules, each, @machine.role, @today)
+      } else {
+        not @routine.has(each)
+      }
+    }
+
     kind = declared.kind_of(difference, @machine.role, @today) else continue
     if exceptions.standing(difference, @machine.granted, @today) is :excused(_) { continue }
     @routine[difference] = kind

@@ -26,9 +26,21 @@ pub fn Pattern.fits(self, name: Name) -> Bool {
 // Each `*` takes one word at first. On a mismatch the latest takes one more. An earlier one never
 // has to, since the latest could take those words as well, so many `*`s don't multiply the work.
 fn parts_fit(parts: [Part], words: [Text]) -> Bool {
+  claim if result {
+    every part in parts {
+      any word in words { part.fits(word) }
+    }
+  }
+
   var part_at = 0, word_at = 0
   var retry: (Int, Int)? = none  // The latest `*`, and the next word that it would take.
   while word_at < words.size {
+    invariant 0 <= part_at <= parts.size
+      and if retry is some((star_at, _)) { 0 <= star_at <= part_at }
+    invariant every done in 0..part_at {
+      any word in words { parts[done].fits(word) }
+    }
+
     if part_at < parts.size and parts[part_at].fits(words[word_at]) {
       if parts[part_at] is :any_words { retry = (part_at, word_at + 1) }
       part_at += 1
@@ -64,8 +76,22 @@ pub type Index {
   by_start: Map<List<u8>, List<Int>>,
   sizes: Set<Int>,  // Those of the starts.
 }
+  claim every at, pattern in @patterns { is_filed(pattern, at, @by_start, @sizes) }
+
+spec fn is_filed(
+  pattern: Pattern,
+  at: Int,
+  by_start: Map<List<u8>, List<Int>>,
+  sizes: Set<Int>,
+) -> Bool {
+  any part in pattern.parts {
+    sizes.has(part.start().size) and by_start.get(part.start()) is some(filed) and filed.has(at)
+  }
+}
 
 pub fn Index.new(take patterns: List<Pattern>) -> Index {
+  claim result.patterns == old patterns
+
   var uses_of = Map<List<u8>, Int>()
   for pattern in patterns {
     for part in pattern.parts { uses_of.increment(part.start()) }
@@ -73,6 +99,8 @@ pub fn Index.new(take patterns: List<Pattern>) -> Index {
 
   var by_start = Map<List<u8>, List<Int>>(), sizes = Set<Int>()
   for at, pattern in patterns {
+    invariant every done in 0..at { is_filed(patterns[done], done, by_start, sizes) }
+
     starts = pattern.parts.map(part => part.start())
     rarest =
       starts.min_by(start => (start.is_empty(), uses_of[start])) else panic("a pattern has a word")
@@ -83,16 +111,42 @@ pub fn Index.new(take patterns: List<Pattern>) -> Index {
   Index { patterns, by_start, sizes }
 }
 
-// The positions of the patterns that fit.
+// Whether these are the positions of just the patterns that fit.
+pub spec fn Index.are_fitting(self, positions: [Int], name: Name) -> Bool {
+  every at: Int {
+    positions.has(at) == (0 <= at < @patterns.size and @patterns[at].fits(name))
+  }
+}
+
 pub fn Index.fitting(self, name: Name) -> List<Int> {
-  var likely = Set<Int>()
-  for word in name.words {
-    for size in @sizes {
-      if size <= word.size and @by_start.get(word.bytes[..size]) is some(filed) {
-        likely.extend(filed)
-      }
-    }
+  claim @are_fitting(result, name)
+
+  likely = Set.of(name.words.flat_map(word => @filed_for(word)))
+  prove every at, pattern in @patterns {
+    if pattern.fits(name) { likely.has(at) }
   }
 
   likely.keys().filter(at => @patterns[at].fits(name))
+}
+
+// The positions of the patterns that are filed under a start of this word.
+fn Index.filed_for(self, word: [u8]) -> List<Int> {
+  claim every start, filed in @by_start {
+    if @sizes.has(start.size) and word.starts_with(start) {
+      every at in filed { result.has(at) }
+    }
+  }
+
+  var found = List<Int>()
+  for size in @sizes {
+    invariant every start, filed in @by_start {
+      if @sizes.has(start.size) and not _rest.has(start.size) and word.starts_with(start) {
+        every at in filed { found.has(at) }
+      }
+    }
+
+    if size <= word.size and @by_start.get(word[..size]) is some(filed) { found.extend(filed) }
+  }
+
+  found
 }

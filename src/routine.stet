@@ -50,23 +50,73 @@ fn read_targets(row: Row, defined: Policy) -> List<Target> {
 // Tells which differences are routine. Most names are on many machines, and a pattern may be
 // repeated for many roles, so no name is matched against a pattern twice.
 pub type Routine {
+  pub readonly rules: ProofOnly<List<Rule>>,
   by_target: Map<Target, List<Rule>>,
   index: Index,
   by_pattern: List<List<Rule>>,           // The rules for each of the index's patterns.
   fitting: Map<Text, List<Int>> = Map(),  // The index's answers so far.
 }
+  // Filing the rules loses none, and adds none.
+  claim every target, alike in @by_target {
+    every rule in alike { rule.target == target and @rules.has(rule) }
+  }
+  claim every rule in @rules {
+    @by_target.get(rule.target) is some(alike)
+      and alike.has(rule)
+      and if rule.target is :names(pattern) { @index.patterns.has(pattern) }
+  }
+  claim @by_pattern.size == @index.patterns.size
+    and every at, pattern in @index.patterns { @by_target.get(:names(pattern)) == @by_pattern[at] }
+  // No saved answer is wrong.
+  claim every name, positions in @fitting { @index.are_fitting(positions, Name(name)) }
+
+// Whether the rule fits this difference, that role and that day.
+pub spec fn Rule.covers(self, difference: Difference, role: Str, today: Date) -> Bool {
+  item = difference.software
+  difference.change == :extra
+    and not (@role is some(only) and only != role)
+    and not (@until is some(last) and last < today)
+    and match @target {
+      :product(name) => item.is_recognized and item.name == name
+      :names(pattern) => not item.is_recognized and pattern.fits(Name(item.name))
+    }
+}
+
+// Whether `found` is the first kind of the rules that cover the difference, or none if none does.
+pub spec fn is_kind(
+  found: Text?,
+  rules: [Rule],
+  difference: Difference,
+  role: Str,
+  today: Date,
+) -> Bool {
+  kind = found else return every rule in rules { not rule.covers(difference, role, today) }
+  (any rule in rules { rule.covers(difference, role, today) and rule.kind == kind })
+    and every rule in rules {
+      if rule.covers(difference, role, today) { kind <= rule.kind }
+    }
+}
 
 pub fn Routine.new(rules: [Rule]) -> Routine {
+  claim identical(result.rules, rules)
+
   by_target = rules.group_by(rule => rule.target)
   index = Index(by_target.keys().filter_map(target => {
     if target is :names(pattern) { some(pattern) } else { none }
   }))
 
-  Routine { by_target, index, by_pattern: index.patterns.map(each => by_target[:names(each)]) }
+  Routine {
+    rules: proof_only(rules),
+    by_target,
+    index,
+    by_pattern: index.patterns.map(each => by_target[:names(each)]),
+  }
 }
 
 // The kind of routine software that this difference is, for that role on that day, if it's any.
 pub fn Routine.kind_of(edit self, difference: Difference, role: Str, today: Date) -> Text? {
+  claim is_kind(result, @rules, difference, role, today) and identical(@rules, old @rules)
+
   if difference.change == :missing { return none }
 
   name = difference.software.name
@@ -76,10 +126,30 @@ pub fn Routine.kind_of(edit self, difference: Difference, role: Str, today: Date
 
   if @by_pattern.is_empty() { return none }
   positions = @fitting.get_or_insert_by(name, () => @index.fitting(Name(name)))
+  prove every at in positions {
+    0 <= at < @by_pattern.size and every rule in @by_pattern[at] {
+      @rules.has(rule) and rule.covers(difference, role, today) == rule.is_in_force(role, today)
+    }
+  }
+
+  prove every rule in @rules {
+    if rule.covers(difference, role, today) {
+      any at in positions { @by_pattern[at].has(rule) }
+    }
+  }
+
   positions.filter_map(at => first_kind(@by_pattern[at], role, today)).min()
 }
 
 fn first_kind(rules: [Rule], role: Str, today: Date) -> Str? {
+  claim if result is some(kind) {
+    any rule in rules { rule.is_in_force(role, today) and rule.kind == kind }
+  }
+
+  claim every rule in rules {
+    if rule.is_in_force(role, today) { result is some(kind) and kind <= rule.kind }
+  }
+
   rules
     .filter_map(rule => if rule.is_in_force(role, today) { some(rule.kind[..]) } else { none })
     .min()

@@ -1,6 +1,6 @@
 // Compares every machine with its build, and files the differences that groups explain.
 import time { Date }
-import ./account { Account }
+import ./account { Account, Machine }
 import ./fleet { Fleet, Sightings, Skipped }
 import ./grouping { Group, Member, MinMachines }
 import ./routine { Routine, Rule }
@@ -55,24 +55,28 @@ pub fn Survey.new(
   claim identical(result.skipped, old given.skipped)
   claim identical(result.unrecognized, old given.unrecognized)
 
+  // Software is routine just where a rule in force for the machine's role fits it.
+  claim every each in result.accounts { each.follows(rules) }
+
   // No difference is left unexplained on 25 machines, unless that's too few for a group.
   claim every difference: Difference {
     result.accounts.count(each => each.leaves_open(difference)) < max(25, min_machines)
   }
 
   Fleet { machines, skipped, unrecognized } = take given
-  var accounts = List<Account>(), declared = Routine(rules)
-  for machine in take machines {
-    var opened = Account(machine, today)
-    opened.set_aside(edit declared)
-    accounts.push(opened)
-  }
-
+  var accounts = open_accounts(machines, today, rules)
+  spec opened = accounts
   unexplained = accounts.map(each => each.unexplained())
   groups = grouping.find(unexplained, min_machines)
   for at, group in groups {
     invariant every done in 0..at {
       every member in groups[done].members { is_filed(member, done + 1, accounts) }
+    }
+
+    invariant accounts.size == opened.size and every each, was in opened {
+      identical(accounts[each].machine, was.machine)
+        and identical(accounts[each].routine, was.routine)
+        and accounts[each].today == today
     }
 
     file_group(edit accounts, group, at + 1)
@@ -86,6 +90,26 @@ pub fn Survey.new(
   }
 
   Survey { today, accounts, groups, skipped, unrecognized }
+}
+
+fn open_accounts(take machines: List<Machine>, today: Date, rules: [Rule]) -> List<Account> {
+  claim result.size == old machines.size
+  claim every at, machine in old machines {
+    identical(result[at].machine, machine) and result[at].today == today
+  }
+
+  claim every each in result { each.grouped.is_empty() and each.follows(rules) }
+
+  var accounts = List<Account>(), declared = Routine(rules)
+  for machine in take machines {
+    invariant identical(declared.rules, rules)
+
+    var opened = Account(machine, today)
+    opened.set_aside(edit declared)
+    accounts.push(opened)
+  }
+
+  accounts
 }
 
 // Counting the accounts that leave a difference open finds no more than the search left with it.
