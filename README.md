@@ -9,6 +9,7 @@ department's build, and then lists the unusual machines, with the most unusual f
     tmp/main example --on 2027-01-07 --machine WS-06  # one machine, from build to inventory
     tmp/main example --json                           # for other programs, as of today
     tmp/main example --min-machines 4                 # a group needs 4 machines, and not 3
+    tmp/main example --strict                         # for an audit: routine.csv isn't read
 
 The exit code is 0 for any report, 2 for bad input or options, and 3 if output was lost.
 
@@ -23,6 +24,7 @@ The folder holds UTF-8 CSV files with headers, as [example/](example) does. Othe
 | machines.csv | machine, role | a workstation |
 | inventory.csv | machine, name, and optionally version | something installed |
 | exceptions.csv (optional) | machine, allows, product, from, until, and optionally reason | leave for a product or suite to be `extra` or `missing` |
+| routine.csv (optional) | kind, role, product, name, until | extra software to set aside, such as drivers |
 
 An exception counts from `from`, which may be blank, through `until`, including that last day. Write
 dates as 2027-03-31.
@@ -50,18 +52,47 @@ several, it's a tie, and the name is unrecognized. Say that `Firefox`, `Firefox 
 Two rows for different products are refused if they have the same tags, and one name and version
 could fit both. The order of the rows never changes what a name means.
 
+**Routine software.** Drivers, runtimes and updates can be declared routine, once for the fleet:
+
+    kind,role,product,name,until
+    Drivers,,,Dell * Driver,
+    Updates,,,Security Update for Windows KB*,
+    Tools,Finance,Visio,,2027-03-31
+
+> **Anything can give itself a routine name.** Malware that's called "Dell Audio Driver" is set aside
+> like the real one. Keep the names narrow, read the list of routine software, and audit with
+> `--strict`, which doesn't read routine.csv and works with every other option.
+
+`kind` is a label. `role` matches in any case and has to have a build, or is blank for every role.
+`until` is the row's last day, or blank for no end. A row has one of these, and not both:
+- A `product`, or a suite, which covers each of its components separately.
+- A `name`, which fits only unrecognized names, whatever their version. It's matched like a catalog
+  name, with `#` and tags. Here alone, the word `*` stands for one or more words that aren't tags, and
+  a word such as `KB*` for one word that begins with `KB`. Any other `*` stands for itself. A name of
+  nothing but `*`, `#` and tags is refused.
+
+A mistake is refused even in a row that has ended.
+
+An extra is routine if a row fits it, its machine's role and the report's day. Of several kinds, the
+first in order of character code is taken. An exception in force wins, and an expired one is ignored.
+A routine difference is an individual one: it counts toward no group, and makes no machine unusual.
+The summary counts it, `--machine` marks it as in `[routine: Drivers]`, and the JSON as in
+`"routine":"Drivers"`. The report ends with "Routine software", which counts the machines where each
+kind and name is routine. "Unrecognized products" leaves out a name that's shown there, if it's routine
+on every compared machine that has it. The JSON's `unrecognized` leaves out none.
+
 **Groups.** A machine joins a group if it has three quarters of the group's differences, not counting
-any that are excused or in another group. It may be in several groups. Where the report says "but
-not", that difference isn't counted in this group for those machines, because they don't have it,
-it's excused, or it's in another group. What those groups leave unexplained can make more groups, in
-this order, each of at least `--min-machines`:
+any that are excused, routine or in another group. It may be in several groups. Where the report says
+"but not", that difference isn't counted in this group for those machines, because they don't have it,
+it's excused or routine, or it's in another group. What those groups leave unexplained can make more
+groups, in this order, each of at least `--min-machines`:
 1. A single difference that's on one machine in a hundred.
 2. Machines that are left with just the same two or more differences, if they're at least a tenth of
    those that are left with the rarest of them.
 3. A single difference that's still on 25 machines, however large the fleet.
 
-Excused differences don't count. Those whose exception has expired do, and so do unrecognized names.
-A machine that has something else unexplained stays unusual for that.
+Excused and routine differences don't count. Other unrecognized names do, and so do other differences
+whose exception has expired. A machine that has something else unexplained stays unusual for that.
 
 **Upgrades.** Names can't always say which of two versions is newer. A product's version is a year if
 the first number in its name, as the report shows it and up to any dot, is from 1990 through 2099. A
@@ -86,7 +117,14 @@ Proved, for every input:
   inventory. No difference is made up, or is both in a group and individual.
 - A difference is excused just when one of the machine's exceptions is for that change and is in
   force that day. So an expired one excuses nothing. No excused difference goes into a group.
-- The unusual machines are just those with a difference that's neither excused nor in a group, and
+- A difference is routine just when it's an extra that isn't excused, and a row in force for the
+  machine's role fits it. It gets the first of those rows' kinds. No `name` row covers a recognized
+  product, and with `--strict` there are no rows. Whether a row's words and tags fit a name is only
+  tested.
+- A routine difference stays an individual one, and is in no group. The search for groups is given
+  just the differences that it would be if the routine software weren't installed. That the groups
+  and unusual machines then come out the same is only tested.
+- The unusual machines are just those with a difference that isn't excused, routine or in a group, and
   those with most come first.
 - No difference is left that way on 25 or more machines, unless they're fewer than `--min-machines`.
   That they become one group, and that the other groups stay whole, is only tested.
@@ -110,8 +148,11 @@ Only tested: reading the files, finding today's date, choosing the groups, guess
 printing, and that the order of rows doesn't change the groups. Tests write generated fleets as CSV,
 and rebuild each inventory from the plain report, from `--machine` and from the JSON. They check the
 exceptions, unrecognized names and machines that weren't compared in all three, and the report's
-counts. Another test finds five planted histories among 20,000 noisy machines.
+counts. With drawn routine rows, they check the report and the JSON, and compare the report with that
+of the same fleet without its routine software. Another test finds five planted histories among
+20,000 noisy machines.
 
 By hand, 100,000 machines with ten million inventory rows took about 4 seconds and 1.3 GB. It's slower
 when machines have many differences: with 100 unrecognized names on each, it took about 75 seconds
-and 5 GB.
+and 5 GB. Two hundred routine rows about halved the time when they set most differences aside, and
+added up to a fifth when they set nothing aside, or there were half a million distinct names.
