@@ -121,8 +121,8 @@ Proved, for every input:
   machine's role fits it. It gets the first of those rows' kinds. No `name` row covers a recognized
   product, and with `--strict` there are no rows. Whether a row's words and tags fit a name is only
   tested.
-- A routine difference stays an individual one, and is in no group. The search for groups is given
-  just the differences that it would be if the routine software weren't installed. That the groups
+- A routine difference stays an individual one, and is in no group. Before grouping, a machine has just
+  the unexplained differences that it would if its routine software weren't installed. That the groups
   and unusual machines then come out the same is only tested.
 - The unusual machines are just those with a difference that isn't excused, routine or in a group, and
   those with most come first.
