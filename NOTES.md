@@ -1,7 +1,11 @@
 # Notes
 
 ## Open questions
-None.
+- Should a name that dropped groups leave on 25 machines be a group, or make them all unusual? Say
+  that 27 machines have mimikatz, in three groups of nine, each with another unrecognized name. Rule 19
+  drops all three, and the ticket that added it makes what they held unexplained, but rule 13 forbids
+  that. Rule 13 is kept: mimikatz becomes one group of 27, and the machines are unusual for their other
+  names. A machine that has nothing else unexplained then isn't unusual, even if it was before.
 
 ## Rules that must always hold
 1. A machine's approved build, with its group differences and its individual differences, gives
@@ -30,6 +34,8 @@ None.
     routine software weren't installed.
 17. Routine software is set aside, and never lost: rules 1 and 4 hold for it too.
 18. With `--strict`, routine.csv isn't read, and every answer is what it is without that file.
+19. No group of fewer than ten machines is made of unrecognized names alone.
+20. Dropping such a group changes no other group's machines, differences or heading, nor their order.
 
 ## Other rules
 - Machines and roles are matched in any case. Products and suites have to be spelled in the other
@@ -72,4 +78,6 @@ None.
   products that their own build has and it doesn't, and "on top of their own" if most have as much.
 - When machines from several departments get one build, what they gained is one group, and what each
   department lost may be another, headed "approved software that was removed or never arrived".
+- A group that rule 13 makes after others were dropped is ordered like any other, and comes last in a
+  tie. It stays apart from an earlier group of the same name, so that name can have two.
 - Without --on, the day is today in the local time zone.
