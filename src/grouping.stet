@@ -5,6 +5,9 @@
 // is taken out of the search. A machine can so be in several groups, one for each of its histories.
 // Machines that are left with just the same differences become a group too. Last, so does any one
 // difference that's still common.
+//
+// That a handful of machines share software which nobody has cataloged explains nothing, so those
+// groups are then dropped.
 import ./software { Difference }
 
 pub type MinMachines = Int where it >= 2
@@ -12,12 +15,20 @@ pub type MinMachines = Int where it >= 2
 // A difference on this many machines isn't unusual, however large the fleet.
 const common = 25
 
+// A group of unrecognized names alone needs this many machines.
+const enough_for_unrecognized = 10
+
 // `machine` is a position in the list given to `find`. `shares` is the part of the group's
 // differences that applies to it.
 pub data Member { machine: Int, shares: List<Difference> }
 pub data Group { differences: List<Difference>, members: List<Member> }
 
 pub fn Group.explained(self) -> Int { @members.sum(member => member.shares.size) }
+
+fn Group.is_suspect(self) -> Bool {
+  @members.size < enough_for_unrecognized
+    and @differences.all(difference => not difference.software.is_recognized)
+}
 
 // Whether this group accounts for that difference of that machine.
 pub spec fn Group.explains(self, machine: Int, difference: Difference) -> Bool {
@@ -54,6 +65,7 @@ pub fn find(machines: [Set<Difference>], min_machines: MinMachines) -> List<Grou
   search.take_out_lone(seeds, max(common, min_machines))
   prove every holding in search.holders { holding.size < max(common, min_machines) }
 
+  search.groups.retain(group => not group.is_suspect())
   search.groups.sort_by(group => -group.explained())
   prove every difference: Difference {
     left_with(difference, machines, search.groups).size < max(common, min_machines)

@@ -898,11 +898,10 @@ test "--strict reports drivers and updates like anything else" with scenarios {
   expected = """
     Workstations against their builds on 2027-01-07
       6 machines: 0 as approved, 2 explained by groups, 4 unusual
-      14 differences: 9 in groups, 0 excused, 5 unexplained
+      14 differences: 6 in groups, 0 excused, 8 unexplained
 
       Group  Machines  Differences  Likely history
           1         3            2  an unfinished upgrade
-          2         3            1  software added outside the build
 
     Group 1: an unfinished upgrade
       missing  Zoom 6
@@ -910,21 +909,19 @@ test "--strict reports drivers and updates like anything else" with scenarios {
       Roles: Sales (3)
       Machines: WS-1, WS-2, WS-3
 
-    Group 2: software added outside the build
-      extra    "Dell Audio Driver" (unrecognized)
-      Roles: Sales (3)
-      Machines: WS-4, WS-5, WS-6
-
     Unusual machines
-      WS-6 (Sales, group 2)
+      WS-6 (Sales)
+        extra    "Dell Audio Driver" (unrecognized)
         extra    "Security Update for Windows (KB5002)" (unrecognized)
         extra    "mimikatz" (unrecognized)
+      WS-4 (Sales)
+        extra    "Dell Audio Driver" (unrecognized)
+        extra    "Security Update for Windows (KB5002)" (unrecognized)
+      WS-5 (Sales)
+        extra    "Dell Audio Driver" (unrecognized)
+        extra    "Dell USB Dock Driver (x64)" (unrecognized)
       WS-1 (Sales, group 1)
         extra    "Security Update for Windows (KB5001)" (unrecognized)
-      WS-4 (Sales, group 2)
-        extra    "Security Update for Windows (KB5002)" (unrecognized)
-      WS-5 (Sales, group 2)
-        extra    "Dell USB Dock Driver (x64)" (unrecognized)
 
     Unrecognized products
       "Dell Audio Driver" on 3 machines, version 2.0, 2.1
@@ -1006,5 +1003,313 @@ test "names that only look routine, or are on no compared machine, stay unrecogn
   with_tool(() => {
     write_lookalike_fleet()
     expect run_command("in --on 2027-01-07") == CommandResult { stdout: expected }
+  })
+}
+
+// Sales has Chrome and Zoom 6, and so has each machine unless it has Zoom 5. An entry gives the
+// other names on so many machines.
+fn write_sales_fleet(entries: [(Int, Str)]) {
+  batches = entries.map(((count, names)) => {
+    others = names.split_text(", ").filter(name => not name.is_empty()).map(name => copy name)
+    approved: List<Text> = if others.has("Zoom 5") { ["Chrome"] } else { ["Chrome", "Zoom 6"] }
+    Batch { count, installed: approved + others }
+  })
+
+  write_fleet(
+    ["Chrome", "Visio", "Zoom 5", "Zoom 6"],
+    ["Sales,Chrome", "Sales,Zoom 6"],
+    batches,
+    n => "WS-{n.zero_pad(2)}",
+  )
+}
+
+// WS-03 is behind, with two others, and has the same unrecognized names as WS-04 and WS-05.
+fn write_overlapping_fleet() {
+  write_sales_fleet([
+    (2, "Zoom 5"),
+    (1, "Zoom 5, AnyDesk, Hola VPN, Steam"),
+    (2, "AnyDesk, Hola VPN, Steam"),
+    (3, ""),
+  ])
+}
+
+test "three machines with the same unrecognized names are unusual" with scenarios {
+  expected = """
+    Workstations against their builds on 2027-01-07
+      6 machines: 2 as approved, 0 explained by groups, 4 unusual
+      8 differences: 0 in groups, 0 excused, 8 unexplained
+
+    Unusual machines
+      WS-04 (Sales)
+        extra    "KMSpico" (unrecognized)
+        extra    "Steam" (unrecognized)
+        extra    "mimikatz" (unrecognized)
+      WS-02 (Sales)
+        extra    "KMSpico" (unrecognized)
+        extra    "mimikatz" (unrecognized)
+      WS-03 (Sales)
+        extra    "KMSpico" (unrecognized)
+        extra    "mimikatz" (unrecognized)
+      WS-01 (Sales)
+        extra    "Steam" (unrecognized)
+
+    Unrecognized products
+      "KMSpico" on 3 machines
+      "mimikatz" on 3 machines
+      "Steam" on 2 machines
+
+    """
+  with_tool(() => {
+    write_sales_fleet([
+      (1, "Steam"),
+      (2, "KMSpico, mimikatz"),
+      (1, "KMSpico, mimikatz, Steam"),
+      (2, ""),
+    ])
+    expect run_command("in --on 2027-01-07") == CommandResult { stdout: expected }
+  })
+}
+
+test "unrecognized names are a group on ten machines, but not on nine" with scenarios {
+  nine = List.filled_by(9, at => {
+    "  WS-0{at + 1} (Sales)\n"
+      + "    extra    \"AnyDesk\" (unrecognized)\n"
+      + "    extra    \"Hola VPN\" (unrecognized)"
+  })
+
+  expected = """
+    Workstations against their builds on 2027-01-07
+      22 machines: 3 as approved, 10 explained by groups, 9 unusual
+      28 differences: 10 in groups, 0 excused, 18 unexplained
+
+      Group  Machines  Differences  Likely history
+          1        10            1  software added outside the build
+
+    Group 1: software added outside the build
+      extra    "Steam" (unrecognized)
+      Roles: Sales (10)
+      Machines: WS-11, WS-12, WS-13, WS-14, WS-15, WS-16, WS-17, WS-18, WS-19, WS-20
+
+    Unusual machines
+    {nine.join("\n")}
+
+    Unrecognized products
+      "Steam" on 10 machines
+      "AnyDesk" on 9 machines
+      "Hola VPN" on 9 machines
+
+    """
+  with_tool(() => {
+    write_sales_fleet([(9, "AnyDesk, Hola VPN"), (1, ""), (10, "Steam"), (2, "")])
+    expect run_command("in --on 2027-01-07") == CommandResult { stdout: expected }
+  })
+}
+
+test "one cataloged product keeps a small group" with scenarios {
+  expected = """
+    Workstations against their builds on 2027-01-07
+      9 machines: 3 as approved, 3 explained by groups, 3 unusual
+      9 differences: 6 in groups, 0 excused, 3 unexplained
+
+      Group  Machines  Differences  Likely history
+          1         3            2  software added outside the build
+
+    Group 1: software added outside the build
+      extra    "Stencil Pack" (unrecognized)
+      extra    Visio
+      Roles: Sales (3)
+      Machines: WS-01, WS-02, WS-03
+
+    Unusual machines
+      WS-04 (Sales)
+        extra    "Nmap" (unrecognized)
+      WS-05 (Sales)
+        extra    "Nmap" (unrecognized)
+      WS-06 (Sales)
+        extra    "Nmap" (unrecognized)
+
+    Unrecognized products
+      "Nmap" on 3 machines
+      "Stencil Pack" on 3 machines
+
+    """
+  with_tool(() => {
+    write_sales_fleet([(3, "Visio, Stencil Pack"), (3, "Nmap"), (3, "")])
+    expect run_command("in --on 2027-01-07") == CommandResult { stdout: expected }
+  })
+}
+
+test "a dropped group leaves no gap, and its machines stay in their other groups" with scenarios {
+  expected = """
+    Workstations against their builds on 2027-01-07
+      8 machines: 3 as approved, 2 explained by groups, 3 unusual
+      15 differences: 6 in groups, 0 excused, 9 unexplained
+
+      Group  Machines  Differences  Likely history
+          1         3            2  an unfinished upgrade
+
+    Group 1: an unfinished upgrade
+      missing  Zoom 6
+      extra    Zoom 5
+      Roles: Sales (3)
+      Machines: WS-01, WS-02, WS-03
+
+    Unusual machines
+      WS-03 (Sales, group 1)
+        extra    "AnyDesk" (unrecognized)
+        extra    "Hola VPN" (unrecognized)
+        extra    "Steam" (unrecognized)
+      WS-04 (Sales)
+        extra    "AnyDesk" (unrecognized)
+        extra    "Hola VPN" (unrecognized)
+        extra    "Steam" (unrecognized)
+      WS-05 (Sales)
+        extra    "AnyDesk" (unrecognized)
+        extra    "Hola VPN" (unrecognized)
+        extra    "Steam" (unrecognized)
+
+    Unrecognized products
+      "AnyDesk" on 3 machines
+      "Hola VPN" on 3 machines
+      "Steam" on 3 machines
+
+    """
+  with_tool(() => {
+    write_overlapping_fleet()
+    expect run_command("in --on 2027-01-07") == CommandResult { stdout: expected }
+  })
+}
+
+test "--machine shows nothing of a dropped group" with scenarios {
+  expected = """
+    WS-03 (Sales, group 1) on 2027-01-07
+
+    Approved build
+      Chrome
+      Zoom 6
+
+    Differences in group 1
+      missing  Zoom 6
+      extra    Zoom 5
+
+    Individual differences
+      extra    "AnyDesk" (unrecognized)
+      extra    "Hola VPN" (unrecognized)
+      extra    "Steam" (unrecognized)
+
+    Normalized inventory
+      "AnyDesk" (unrecognized)
+      Chrome
+      "Hola VPN" (unrecognized)
+      "Steam" (unrecognized)
+      Zoom 5
+
+    """
+  with_tool(() => {
+    write_overlapping_fleet()
+    expect run_command("in --on 2027-01-07 --machine WS-03") == CommandResult { stdout: expected }
+  })
+}
+
+test "the JSON shows nothing of a dropped group" with scenarios {
+  behind = `"group_differences":[{"change":"extra","name":"Zoom 5","recognized":true,"group":1},`
+    + `{"change":"missing","name":"Zoom 6","recognized":true,"group":1}]`
+  unusual = `"individual_differences":[{"change":"extra","name":"AnyDesk","recognized":false},`
+    + `{"change":"extra","name":"Hola VPN","recognized":false},`
+    + `{"change":"extra","name":"Steam","recognized":false}]`
+  machines = List.filled_by(8, at => {
+    grouped = if at < 3 { behind } else { `"group_differences":[]` }
+    individual = if 2 <= at < 5 { unusual } else { `"individual_differences":[]` }
+    "\{\"name\":\"WS-0{at + 1}\",\"role\":\"Sales\",\"suites\":[],{grouped},{individual}}"
+  })
+
+  expected = `{"date":"2027-01-07","builds":{"Sales":["Chrome","Zoom 6"]},`
+    + `"groups":[{"number":1,"history":"an unfinished upgrade","differences":[`
+    + `{"change":"extra","name":"Zoom 5","recognized":true},`
+    + `{"change":"missing","name":"Zoom 6","recognized":true}],`
+    + `"machines":["WS-01","WS-02","WS-03"]}],"machines":[`
+    + machines.join(",")
+    + `],"unrecognized":[{"name":"AnyDesk","versions":[],"machines":["WS-03","WS-04","WS-05"]},`
+    + `{"name":"Hola VPN","versions":[],"machines":["WS-03","WS-04","WS-05"]},`
+    + `{"name":"Steam","versions":[],"machines":["WS-03","WS-04","WS-05"]}],`
+    + `"not_compared":[]}`
+    + "\n"
+  with_tool(() => {
+    write_overlapping_fleet()
+    expect run_command("in --on 2027-01-07 --json") == CommandResult { stdout: expected }
+  })
+}
+
+test "the machines under \"Also\" count toward the ten" with scenarios {
+  expected = """
+    Workstations against their builds on 2027-01-07
+      12 machines: 2 as approved, 10 explained by groups, 0 unusual
+      39 differences: 39 in groups, 0 excused, 0 unexplained
+
+      Group  Machines  Differences  Likely history
+          1        10            4  software added outside the build
+
+    Group 1: software added outside the build
+      extra    "Label Designer" (unrecognized)
+      extra    "Label Fonts" (unrecognized)
+      extra    "Label Printer" (unrecognized)
+      extra    "Label Updater" (unrecognized)
+      Roles: Sales (10)
+      Machines: WS-01, WS-02, WS-03, WS-04, WS-05, WS-06, WS-07, WS-08, WS-09
+      Also: WS-10
+        but not:  extra    "Label Updater" (unrecognized)
+
+    Unrecognized products
+      "Label Designer" on 10 machines
+      "Label Fonts" on 10 machines
+      "Label Printer" on 10 machines
+      "Label Updater" on 9 machines
+
+    """
+  with_tool(() => {
+    most = "Label Designer, Label Fonts, Label Printer"
+    write_sales_fleet([(9, "{most}, Label Updater"), (1, most), (2, "")])
+    expect run_command("in --on 2027-01-07") == CommandResult { stdout: expected }
+  })
+}
+
+test "a lower --min-machines doesn't bring a dropped group back" with scenarios {
+  expected = """
+    Workstations against their builds on 2027-01-07
+      5 machines: 1 as approved, 2 explained by groups, 2 unusual
+      7 differences: 2 in groups, 0 excused, 3 routine, 2 unexplained
+
+      Group  Machines  Differences  Likely history
+          1         2            1  software added outside the build
+
+    Group 1: software added outside the build
+      extra    Visio
+      Roles: Sales (2)
+      Machines: WS-01, WS-05
+
+    Unusual machines
+      WS-03 (Sales)
+        extra    "Nmap" (unrecognized)
+      WS-04 (Sales)
+        extra    "Nmap" (unrecognized)
+
+    Unrecognized products
+      "Nmap" on 2 machines
+
+    Routine software
+      Drivers on 3 machines
+        "Dell Audio Driver" (unrecognized) on 3 machines
+
+    """
+  with_tool(() => {
+    write_sales_fleet([
+      (1, "Dell Audio Driver, Visio"),
+      (1, "Dell Audio Driver"),
+      (1, "Dell Audio Driver, Nmap"),
+      (1, "Nmap"),
+      (1, "Visio"),
+    ])
+    write_rows("routine", ["kind,role,product,name,until", "Drivers,,,Dell * Driver,"])
+    expect run_command("in --on 2027-01-07 --min-machines 2") == CommandResult { stdout: expected }
   })
 }
