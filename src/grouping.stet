@@ -7,7 +7,7 @@
 // difference that's still common.
 //
 // That a handful of machines share software which nobody has cataloged explains nothing, so those
-// groups are then dropped.
+// groups are then dropped. A name that this leaves common is still a group.
 import ./software { Difference }
 
 pub type MinMachines = Int where it >= 2
@@ -63,9 +63,12 @@ pub fn find(machines: [Set<Difference>], min_machines: MinMachines) -> List<Grou
 
   // This comes last, or it would break up those sets.
   search.take_out_lone(seeds, max(common, min_machines))
+
+  // Dropping groups can make a name common again.
+  search.drop_suspects()
+  search.take_out_lone(seeds, max(common, min_machines))
   prove every holding in search.holders { holding.size < max(common, min_machines) }
 
-  search.groups.retain(group => not group.is_suspect())
   search.groups.sort_by(group => -group.explained())
   prove every difference: Difference {
     left_with(difference, machines, search.groups).size < max(common, min_machines)
@@ -321,6 +324,27 @@ fn Search.take_out(edit self, found: Candidate) {
   }
 
   @groups.push(Group { differences: found.ids.map(id => @differences[id]), members })
+}
+
+// Drops the suspect groups, and puts what they held back into the search. That leaves `open`'s
+// lists out of order, so only lone differences can be grouped afterward.
+fn Search.drop_suspects(edit self) {
+  var freed = Map<Difference, List<Int>>()
+  for group in @groups {
+    if not group.is_suspect() { continue }
+    for member in group.members {
+      for difference in member.shares { freed.get_or_insert(difference, []).push(member.machine) }
+    }
+  }
+
+  for id, difference in @differences {
+    holding = freed.get(difference) else continue
+    for machine in holding { @open[machine].push(id) }
+    @holders[id].extend(holding)
+    @holders[id].sort()
+  }
+
+  @groups.retain(group => not group.is_suspect())
 }
 
 // Counts how many of the chosen lists each number is in.

@@ -1,8 +1,10 @@
 import random
 
-// Each letter is a difference.
+// Each letter is a difference. A capital is an unrecognized name.
 fn machine(letters: Str) -> Set<Difference> {
-  Set.of(letters.char_list().map(letter => software.extra(software.product("{letter}"))))
+  Set.of(letters.char_list().map(letter => {
+    software.extra(software.Software { name: "{letter}", is_recognized: letter is 'a'..='z' })
+  }))
 }
 
 // Makes so many machines of each kind.
@@ -163,4 +165,23 @@ test "a common difference is a group of all its machines, and breaks up no set" 
 
   kinds = pairs.map(pair => (paired, pair)) + [(alone, "z"), (3500, "")]
   expect outline(kinds, min_machines).sorted() == expected
+}
+
+test "unrecognized names alone need ten machines, whichever way their group was found" {
+  expect outline([(9, "AB"), (10, "CD"), (3, "Ex"), (9, "F"), (10, "G")])
+    == ["CD 10", "G 10", "Ex 3"]
+  expect outline([(9, "AX"), (9, "AY"), (10, "BX"), (10, "BY"), (3000, "")]) == ["BX 10", "BY 10"]
+}
+
+test "a name that dropped groups leave on 25 machines is a group, but not on 24" {
+  expect outline([(8, "AB"), (8, "AC"), (8, "AD"), (3000, "")]).is_empty()
+  expect outline([(9, "AB"), (8, "AC"), (8, "AD"), (3000, "")]) == ["A 25"]
+  expect outline([(9, "AB"), (15, "A"), (3000, "")]).is_empty()
+  expect outline([(9, "AB"), (16, "A"), (3000, "")]) == ["A 25"]
+}
+
+test "what a dropped group held joins no group that was already there" {
+  expect outline([(9, "AB"), (25, "A"), (3000, "")]) == ["A 25"]
+  expect outline([(9, "AB"), (9, "AC"), (9, "AD"), (25, "A"), (3000, "")]) == ["A 27", "A 25"]
+  expect outline([(9, "AB"), (9, "AC"), (9, "AD"), (27, "z"), (3000, "")]) == ["z 27", "A 27"]
 }

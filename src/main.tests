@@ -1313,3 +1313,34 @@ test "a lower --min-machines doesn't bring a dropped group back" with scenarios 
     expect run_command("in --on 2027-01-07 --min-machines 2") == CommandResult { stdout: expected }
   })
 }
+
+test "a name that dropped groups leave on 25 machines is a group of its own" with scenarios {
+  expected = """
+    Workstations against their builds on 2027-01-07
+      85 machines: 60 as approved, 0 explained by groups, 25 unusual
+      50 differences: 25 in groups, 0 excused, 25 unexplained
+
+      Group  Machines  Differences  Likely history
+          1        25            1  software added outside the build
+
+    Group 1: software added outside the build
+      extra    "mimikatz" (unrecognized)
+      Roles: Sales (25)
+      Machines: WS-01, WS-02, WS-03, WS-04, WS-05, WS-06, WS-07, WS-08, WS-09, WS-10, WS-11, WS-12, WS-13,
+          WS-14, WS-15, WS-16, WS-17, WS-18, WS-19, WS-20, WS-21, WS-22, WS-23, WS-24, WS-25
+
+    Unusual machines
+      WS-01 (Sales, group 1)
+        extra    "Steam" (unrecognized)
+
+    """
+  with_tool(() => {
+    write_sales_fleet([
+      (8, "mimikatz, Steam"),
+      (9, "mimikatz, KMSpico"),
+      (8, "mimikatz, Nmap"),
+      (60, ""),
+    ])
+    expect run_command("in --on 2027-01-07").stdout.starts_with(expected)
+  })
+}
