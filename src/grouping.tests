@@ -185,3 +185,72 @@ test "what a dropped group held joins no group that was already there" {
   expect outline([(9, "AB"), (9, "AC"), (9, "AD"), (25, "A"), (3000, "")]) == ["A 27", "A 25"]
   expect outline([(9, "AB"), (9, "AC"), (9, "AD"), (27, "z"), (3000, "")]) == ["z 27", "A 27"]
 }
+
+fn as_cataloged(difference: Difference) -> Difference {
+  software.extra(software.product(difference.software.name))
+}
+
+// A group as its letters, and each member's machine and letters.
+data Sketch { letters: Text, members: List<(Int, Text)> }
+
+fn Sketch.new(group: Group) -> Sketch {
+  members = group.members.map(member => (member.machine, letters_of(member.shares)))
+  Sketch { letters: letters_of(group.differences), members }
+}
+
+// Choosing never asks whether a name is recognized. So with every name cataloged, `find` gives the
+// groups from before any is dropped. This returns those that stay, and those made for what's left.
+fn model(machines: [Set<Difference>], min_machines: MinMachines) -> (List<Sketch>, List<Sketch>) {
+  cataloged = machines.map(each => Set.of(each.map(difference => as_cataloged(difference))))
+  kept = find(cataloged, min_machines).map(group => Sketch(group)).filter(group => {
+    group.members.size >= 10 or group.letters != group.letters.upper_ascii()
+  })
+
+  var left = Map<Text, Set<Int>>()
+  for at, differences in machines {
+    for each in differences { left.get_or_insert(each.software.name, Set()).add(at) }
+  }
+
+  for group in kept {
+    for (at, letters) in group.members {
+      for letter in letters.chars { left["{letter}"].swap_remove(at) }
+    }
+  }
+
+  still_common = left.filter((_, holding) => holding.size >= 25 and holding.size >= min_machines)
+  made = still_common.keys().sorted().map(letters => {
+    Sketch { letters, members: left[letters].keys().sorted().map(at => (at, letters)) }
+  })
+
+  (kept, made)
+}
+
+// Most kinds have an A, so that several dropped groups can share it.
+fn draw_fleet(edit rng: random.Rng) -> List<Set<Difference>> {
+  kinds = List.filled_by(rng.below(9), _ => {
+    var letters = if rng.below(4) > 0 { "A" } else { "" }
+    for _ in 0..rng.below(4) { letters.push("BCDEFGHIxy"[rng.below(10)]) }
+    (if rng.below(8) == 0 { 1 + rng.below(30) } else { 6 + rng.below(6) }, letters)
+  })
+
+  var machines = kinds.flat_map(((count, letters)) => List.filled(count, machine(letters)))
+  rng.shuffle(edit machines)
+  machines + fleet([([0, 100, 3000][rng.below(3)], "")])
+}
+
+test "just the small groups of unrecognized names go, and the rest stay as they were" (seed: u64) {
+  var rng = random.new(seed)
+  (machines, min_machines) = (draw_fleet(edit rng), [2, 3, 3, 8, 26][rng.below(5)])
+  (kept, made) = model(machines, min_machines)
+  groups = find(machines, min_machines)
+  found = groups.map(group => Sketch(group))
+  expect found.filter(group => not made.has(group)) == kept
+  expect found.filter(group => made.has(group)).sorted_by(group => group.letters) == made
+  expect groups.map(group => -group.explained()).is_sorted()
+}
+
+test "drawn fleets often leave a name on 25 machines when groups are dropped" {
+  var rng = random.new(1)
+  models = List.filled_by(100, _ => model(draw_fleet(edit rng), 3))
+  expect models.count(((_, made)) => not made.is_empty()) >= 5
+}
