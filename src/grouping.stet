@@ -30,6 +30,11 @@ fn Group.is_suspect(self) -> Bool {
     and @differences.all(difference => not difference.software.is_recognized)
 }
 
+// Whether this group has ten machines, or a cataloged product among its differences.
+pub spec fn Group.may_stay(self) -> Bool {
+  @members.size >= 10 or any difference in @differences { difference.software.is_recognized }
+}
+
 // Whether this group accounts for that difference of that machine.
 pub spec fn Group.explains(self, machine: Int, difference: Difference) -> Bool {
   any member in @members { member.machine == machine and member.shares.has(difference) }
@@ -37,7 +42,7 @@ pub spec fn Group.explains(self, machine: Int, difference: Difference) -> Bool {
 
 // Takes each machine's differences, and returns the groups, with those that explain most first.
 pub fn find(machines: [Set<Difference>], min_machines: MinMachines) -> List<Group> {
-  claim every group in result { group.is_drawn_from(machines) }
+  claim every group in result { group.is_drawn_from(machines) and group.may_stay() }
   claim every difference: Difference {
     left_with(difference, machines, result).size < max(common, min_machines)
   }
@@ -63,10 +68,7 @@ pub fn find(machines: [Set<Difference>], min_machines: MinMachines) -> List<Grou
 
   // This comes last, or it would break up those sets.
   search.take_out_lone(seeds, max(common, min_machines))
-
-  // Dropping groups can make a name common again.
-  search.drop_suspects()
-  search.take_out_lone(seeds, max(common, min_machines))
+  search.drop_suspects(seeds)
   prove every holding in search.holders { holding.size < max(common, min_machines) }
 
   search.groups.sort_by(group => -group.explained())
@@ -268,6 +270,7 @@ fn Search.saving(self, found: Candidate) -> Int {
 fn Search.take_out_lone(edit self, seeds: [DifferenceId], needed: MinMachines) {
   claim identical(@given, old @given) and @holders.size == old @holders.size
   claim every seed in seeds { @holders.get(seed) is some(left) and left.size < needed }
+  claim adds_groups(old @groups, @groups, needed)
 
   for seed in seeds {
     if @holders[seed].size < needed { continue }
@@ -275,7 +278,15 @@ fn Search.take_out_lone(edit self, seeds: [DifferenceId], needed: MinMachines) {
   }
 }
 
+// Whether the groups are as they were, but for new ones at the end with at least `needed` machines.
+spec fn adds_groups(before: [Group], after: [Group], needed: Int) -> Bool {
+  before.size <= after.size and every at, group in after {
+    if at < before.size { group == before[at] } else { group.members.size >= needed }
+  }
+}
+
 fn Search.take_out(edit self, found: Candidate) {
+  claim adds_groups(old @groups, @groups, found.machines.size)
   claim identical(@given, old @given) and @holders.size == old @holders.size
   claim every id, had in old @holders { @holders[id].size <= had.size }
   claim every id in found.ids {
@@ -326,25 +337,97 @@ fn Search.take_out(edit self, found: Candidate) {
   @groups.push(Group { differences: found.ids.map(id => @differences[id]), members })
 }
 
-// Drops the suspect groups, and puts what they held back into the search. That leaves `open`'s
-// lists out of order, so only lone differences can be grouped afterward.
-fn Search.drop_suspects(edit self) {
-  var freed = Map<Difference, List<Int>>()
-  for group in @groups {
-    if not group.is_suspect() { continue }
-    for member in group.members {
-      for difference in member.shares { freed.get_or_insert(difference, []).push(member.machine) }
-    }
+// Drops the suspect groups. If that leaves a name common again, it becomes a group of its own.
+// Nothing else can be grouped afterward, since `open`'s lists are left out of order.
+fn Search.drop_suspects(edit self, seeds: [DifferenceId]) {
+  claim identical(@given, old @given) and @holders.size == old @holders.size
+  claim every seed in seeds {
+    @holders.get(seed) is some(left) and left.size < max(common, old @min_machines)
+  }
+
+  // Every other group stays just as it was, and no small one is added.
+  claim adds_groups((old @groups).filter(group => group.may_stay()), @groups, 25)
+
+  freed = held_by_suspects(@groups)
+  prove every key: Difference, machine: Int {
+    if lists(freed, key, machine) { 0 <= machine < @given.size and @given[machine].has(key) }
   }
 
   for id, difference in @differences {
+    invariant is_within(@open, @differences, @given)
+    invariant @holders.size == old @holders.size
+    invariant every each, named in @differences {
+      every machine, ids in @open {
+        if is_left(machine, named, @given, @groups)
+            or (each < id and lists(freed, named, machine)) {
+          ids.has(each) and @holders[each].has(machine)
+        }
+      }
+    }
+
     holding = freed.get(difference) else continue
-    for machine in holding { @open[machine].push(id) }
+    spec before = @open
+    for count, machine in holding {
+      invariant @open.size == before.size and every at, had in before {
+        every each: Int {
+          @open[at].has(each) == (had.has(each) or (each == id and holding[..count].has(at)))
+        }
+      }
+
+      @open[machine].push(id)
+    }
+
     @holders[id].extend(holding)
     @holders[id].sort()
   }
 
   @groups.retain(group => not group.is_suspect())
+  @take_out_lone(seeds, max(common, @min_machines))
+}
+
+// The machines on which a suspect group explains each difference.
+fn held_by_suspects(groups: [Group]) -> Map<Difference, List<Int>> {
+  claim every key: Difference, machine: Int {
+    lists(result, key, machine)
+      == any group in groups { not group.may_stay() and group.explains(machine, key) }
+  }
+
+  var held = Map<Difference, List<Int>>()
+  for at, group in groups {
+    invariant every key: Difference, machine: Int {
+      lists(held, key, machine)
+        == any done in groups[..at] { not done.may_stay() and done.explains(machine, key) }
+    }
+
+    if group.is_suspect() { add_shares(edit held, group.members) }
+  }
+
+  held
+}
+
+fn add_shares(edit held: Map<Difference, List<Int>>, members: [Member]) {
+  claim every key: Difference, machine: Int {
+    lists(held, key, machine)
+      == (lists(old held, key, machine)
+        or any member in members { member.machine == machine and member.shares.has(key) })
+  }
+
+  for at, member in members {
+    for count, difference in member.shares {
+      invariant every key: Difference, machine: Int {
+        lists(held, key, machine)
+          == (lists(old held, key, machine)
+            or (member.machine == machine and member.shares[..count].has(key))
+            or any done in members[..at] { done.machine == machine and done.shares.has(key) })
+      }
+
+      held.get_or_insert(difference, []).push(member.machine)
+    }
+  }
+}
+
+spec fn lists(held: Map<Difference, List<Int>>, difference: Difference, machine: Int) -> Bool {
+  held.get(difference) is some(holding) and holding.has(machine)
 }
 
 // Counts how many of the chosen lists each number is in.

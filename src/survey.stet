@@ -63,6 +63,9 @@ pub fn Survey.new(
     result.accounts.count(each => each.leaves_open(difference)) < max(25, min_machines)
   }
 
+  // No group of fewer than ten machines is made of unrecognized names alone.
+  claim every group in result.groups { group.may_stay() }
+
   Fleet { machines, skipped, unrecognized } = take given
   var accounts = open_accounts(machines, today, rules)
   spec opened = accounts
