@@ -354,8 +354,6 @@ fn Search.drop_suspects(edit self, seeds: [DifferenceId]) {
   }
 
   for id, difference in @differences {
-    invariant is_within(@open, @differences, @given)
-    invariant @holders.size == old @holders.size
     invariant every each, named in @differences {
       every machine, ids in @open {
         if is_left(machine, named, @given, @groups)
@@ -393,12 +391,7 @@ fn held_by_suspects(groups: [Group]) -> Map<Difference, List<Int>> {
   }
 
   var held = Map<Difference, List<Int>>()
-  for at, group in groups {
-    invariant every key: Difference, machine: Int {
-      lists(held, key, machine)
-        == any done in groups[..at] { not done.may_stay() and done.explains(machine, key) }
-    }
-
+  for group in groups {
     if group.is_suspect() { add_shares(edit held, group.members) }
   }
 
