@@ -84,8 +84,8 @@ on every compared machine that has it. The JSON's `unrecognized` leaves out none
 **Groups.** A machine joins a group if it has three quarters of the group's differences, not counting
 any that are excused, routine or in another group. It may be in several groups. Where the report says
 "but not", that difference isn't counted in this group for those machines, because they don't have it,
-it's excused or routine, or it's in another group. What those groups leave unexplained can make more
-groups, in this order, each of at least `--min-machines`:
+it's excused or routine, or another group took it, even one that was then dropped. What those groups
+leave unexplained can make more groups, in this order, each of at least `--min-machines`:
 1. A single difference that's on one machine in a hundred.
 2. Machines that are left with just the same two or more differences, if they're at least a tenth of
    those that are left with the rarest of them.
@@ -93,6 +93,12 @@ groups, in this order, each of at least `--min-machines`:
 
 Excused and routine differences don't count. Other unrecognized names do, and so do other differences
 whose exception has expired. A machine that has something else unexplained stays unusual for that.
+
+**A few machines with the same unknown software are still unusual.** Once the groups are chosen, each
+is dropped if it has fewer than ten machines, counting those under "Also", and its differences are all
+unrecognized names. One cataloged product keeps a group, however small. What a dropped group held is
+individual and unexplained, and the other groups stay as they are. No option changes this. But if
+dropping groups leaves a name unexplained on 25 machines, it becomes a group of its own, as in 3 above.
 
 **Upgrades.** Names can't always say which of two versions is newer. A product's version is a year if
 the first number in its name, as the report shows it and up to any dot, is from 1990 through 2099. A
@@ -128,6 +134,9 @@ Proved, for every input:
   those with most come first.
 - No difference is left that way on 25 or more machines, unless they're fewer than `--min-machines`.
   That they become one group, and that the other groups stay whole, is only tested.
+- No group of fewer than ten machines is made of unrecognized names alone. Dropping those keeps every
+  other group, with its machines and differences, and adds none of fewer than 25 machines. That their
+  order and headings stay too is only tested.
 - A name that isn't recognized keeps its original spelling. Reusing that answer for the inventory's
   other rows with the same name and version is only tested.
 - A name is only taken for a product if it fits one of that product's rows and has all of its tags,
@@ -156,3 +165,5 @@ By hand, 100,000 machines with ten million inventory rows took about 4 seconds a
 when machines have many differences: with 100 unrecognized names on each, it took about 75 seconds
 and 5 GB. Two hundred routine rows about halved the time when they set most differences aside, and
 added up to a fifth when they set nothing aside, or there were half a million distinct names.
+Dropping groups makes the report longer: when all of ten million differences were in groups of nine,
+it took 23 seconds and 6 GB, against 17 seconds and 5 GB with the groups kept.
