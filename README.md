@@ -113,53 +113,57 @@ products gets the first of these headings that fits, if most of its machines agr
 | an upgrade ahead of the build | otherwise |
 
 ## How sure it is
-The proofs start once the files have been read, and stop before the report is put into words.
+The proofs start once the files have been read, and stop before the report is put into words. Below,
+a difference is *unexplained* if it isn't excused, routine or in a group.
 
 Proved, for every input:
 - Comparing and grouping drop or alter no machine and no unrecognized name, and judge every machine
-  by the day that was asked for. Finding a machine's build, or that it can't be compared, is only
-  tested.
+  by the day that was asked for.
 - A machine's build, with its group and individual differences, gives exactly its normalized
   inventory. No difference is made up, or is both in a group and individual.
 - A difference is excused just when one of the machine's exceptions is for that change and is in
-  force that day. So an expired one excuses nothing. No excused difference goes into a group.
-- A difference is routine just when it's an extra that isn't excused, and a row in force for the
-  machine's role fits it. It gets the first of those rows' kinds. No `name` row covers a recognized
-  product, and with `--strict` there are no rows. Whether a row's words and tags fit a name is only
-  tested.
-- A routine difference stays an individual one, and is in no group. Before grouping, a machine has just
-  the unexplained differences that it would if its routine software weren't installed. That the groups
-  and unusual machines then come out the same is only tested.
-- The unusual machines are just those with a difference that isn't excused, routine or in a group, and
-  those with most come first.
-- No difference is left that way on 25 or more machines, unless they're fewer than `--min-machines`.
-  That they become one group, and that the other groups stay whole, is only tested.
-- No group of fewer than ten machines is made of unrecognized names alone. Dropping those keeps every
-  other group, with its machines and differences, and adds none of fewer than 25 machines. That their
-  order and headings stay too is only tested.
-- A name that isn't recognized keeps its original spelling. Reusing that answer for the inventory's
-  other rows with the same name and version is only tested.
-- A name is only taken for a product if it fits one of that product's rows and has all of its tags,
-  and no row that fits has those tags and more. It's recognized just when there are such rows for one
-  product alone. A further tag that no row has doesn't change its product. Splitting a name into
-  words and tags, and matching words and versions, are only tested.
-- Adding a row to the catalog keeps the others and adds just that one, or nothing if it's refused.
-  Catalogs with the same rows, in any order, give a name the same meaning. A well-formed row is only
-  refused for a clash. Telling which rows clash, and that each clash is refused, is only tested.
+  force that day. So an expired one excuses nothing.
+- A difference is routine just when it's an extra that isn't excused, and a routine row in force for
+  the machine's role fits it. It gets the first of those rows' kinds. No `name` row covers a recognized
+  product, and with `--strict` nothing is routine.
+- No excused or routine difference is in a group. Before grouping, a machine has just the unexplained
+  differences that it would have without its routine software. That the groups and unusual machines
+  then come out the same is only tested.
+- The unusual machines are just those with an unexplained difference, and those with most come first.
+- No difference is left unexplained on 25 or more machines, unless they're fewer than `--min-machines`.
+- No group of fewer than ten machines is made of unrecognized names alone. That a group counts no
+  machine twice, and lists no machine or product that doesn't belong in it, is only tested.
+- Dropping those small groups leaves every other group's machines and differences as they were. Any
+  group that's then made for a leftover name has at least 25 machines.
+- A name that isn't recognized keeps its original spelling.
+- A name is recognized just when catalog rows fit it, and those that remain are all for one product,
+  as under "Tags". It's then taken for that product. A row only fits a name that has all of its tags,
+  and adding a tag that no row has doesn't change a recognized name's product.
+- The order of the catalog's rows never changes what a name means. Adding a row keeps the others and
+  adds just that one, or nothing if it's refused. A well-formed row is only refused if it clashes with
+  another. Telling which rows clash, and that each clash is refused, is only tested.
 - A suite is recognized just when all of its components are there, and it doesn't lie within a larger
   suite that's all there. Folding components into suites loses and adds nothing.
 
 Checked on every run: no difference of a machine is put in a group twice, or in two groups. Given
-that check, it's proved that the groups and each machine's own account agree on which differences
+that check, it's proved that the groups and each machine's own list of differences agree on which
 are in which group.
 
-Only tested: reading the files, finding today's date, choosing the groups, guessing their histories,
-printing, and that the order of rows doesn't change the groups. Tests write generated fleets as CSV,
-and rebuild each inventory from the plain report, from `--machine` and from the JSON. They check the
-exceptions, unrecognized names and machines that weren't compared in all three, and the report's
-counts. With drawn routine rows, they check the report and the JSON, and compare the report with that
-of the same fleet without its routine software. Another test finds five planted histories among
-20,000 noisy machines.
+Only tested:
+- Reading the files, and finding today's date. That includes giving each machine its build, inventory
+  and exceptions, telling that it can't be compared, and turning a row's suite into its components.
+- Splitting a name into words and tags, and telling whether it fits a catalog row's words and version,
+  or a routine row's words and tags.
+- Reusing what a name was found to mean for the inventory's other rows with that name and version.
+- Choosing the groups, ordering them and guessing their histories, and that the order of rows doesn't
+  change them.
+- Printing the report, `--machine` and the JSON.
+
+Tests write generated fleets as CSV, and rebuild each inventory from the plain report, from
+`--machine` and from the JSON. They check the exceptions, unrecognized names and machines that weren't
+compared in all three, and the report's counts. With drawn routine rows, they check the report and the
+JSON, and compare the report with that of the same fleet without its routine software. Another test
+finds five planted histories among 20,000 noisy machines.
 
 By hand, 100,000 machines with ten million inventory rows took about 4 seconds and 1.3 GB. It's slower
 when machines have many differences: with 100 unrecognized names on each, it took about 75 seconds
