@@ -1344,3 +1344,88 @@ test "a name that dropped groups leave on 25 machines is a group of its own" wit
     expect run_command("in --on 2027-01-07").stdout.starts_with(expected)
   })
 }
+
+test "a trademark sign before punctuation doesn't hide an approved product" with scenarios {
+  expected = """
+    Workstations against their builds on 2027-01-07
+      2 machines: 1 as approved, 0 explained by groups, 1 unusual
+      2 differences: 0 in groups, 0 excused, 2 unexplained
+
+    Unusual machines
+      WS-2 (Sales)
+        missing  Notepad
+        extra    "Notepad®++" (unrecognized)
+
+    Unrecognized products
+      "Notepad®++" on 1 machine
+
+    """
+  with_tool(() => {
+    write_rows("catalog", [
+      "product,name,version",
+      "Graphics,Intel-Grafiktreiber,",
+      "Minecraft,Minecraft: Education Edition,",
+      "SAS,SAS®/STAT,",
+      "Java 8,Java 8,",
+      "Notepad,Notepad,",
+    ])
+    write_rows("builds", [
+      "role,product", "Sales,Graphics", "Sales,Minecraft", "Sales,SAS", "Sales,Java 8",
+      "Sales,Notepad",
+    ])
+    write_rows("machines", ["machine,role", "WS-1,Sales", "WS-2,Sales"])
+    write_rows("inventory", [
+      "machine,name",
+      "WS-1,Intel®-Grafiktreiber",
+      "WS-1,Minecraft™: Education Edition",
+      "WS-1,SAS/STAT",
+      "WS-1,Java(TM)8",
+      "WS-1,Notepad®",
+      "WS-2,INTEL(R)-Grafiktreiber (x64)",
+      "WS-2,Minecraft(TM): Education Edition",
+      "WS-2,SAS(R)/STAT",
+      "WS-2,Java™ 8",
+      "WS-2,Notepad®++",
+    ])
+    expect run_command("in --on 2027-01-07") == CommandResult { stdout: expected }
+  })
+}
+
+test "two products can't differ only by a trademark sign" with scenarios {
+  catalog = ["Chipset,Intel-Chipsatz,", "Other,Intel(R)-Chipsatz,"]
+  clash = `"Intel(R)-Chipsatz" could mean either "Other" or "Chipset"`
+  with_tool(() => {
+    expect report_on(catalog, ["Intel-Chipsatz,"]) == refusal("catalog.csv, line 3: {clash}")
+  })
+}
+
+test "trademark signs are read the same way for routine names" with scenarios {
+  expected = """
+    Workstations against their builds on 2027-01-07
+      1 machine: 1 as approved, 0 explained by groups, 0 unusual
+      2 differences: 0 in groups, 0 excused, 2 routine, 0 unexplained
+
+    Routine software
+      Drivers on 1 machine
+        "Intel®-Chipsatz Software" (unrecognized) on 1 machine
+        "Realtek Audio Driver" (unrecognized) on 1 machine
+
+    """
+  with_tool(() => {
+    write_rows("catalog", ["product,name,version", "Chrome,Chrome,"])
+    write_rows("builds", ["role,product", "Sales,Chrome"])
+    write_rows("machines", ["machine,role", "WS-1,Sales"])
+    write_rows("inventory", [
+      "machine,name",
+      "WS-1,Chrome",
+      "WS-1,Intel®-Chipsatz Software",
+      "WS-1,Realtek Audio Driver",
+    ])
+    write_rows("routine", [
+      "kind,role,product,name,until",
+      "Drivers,,,Intel-Chipsatz *,",
+      "Drivers,,,Realtek(R)* Driver,",
+    ])
+    expect run_command("in --on 2027-01-07") == CommandResult { stdout: expected }
+  })
+}
