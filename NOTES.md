@@ -36,6 +36,8 @@
 18. With `--strict`, routine.csv isn't read, and every answer is what it is without that file.
 19. No group of fewer than ten machines is made of unrecognized names alone.
 20. Dropping such a group changes no other group's machines, differences or heading, nor their order.
+21. A trademark sign that isn't directly before a letter, a digit, `#` or `*` never changes what a
+    name means.
 
 ## Other rules
 - Machines and roles are matched in any case. Products and suites have to be spelled in the other
@@ -54,8 +56,9 @@
 - Only its components show that a suite is installed, and not its own line in the inventory. That
   line can be cataloged as one more component, under a name of its own.
 - A product that a machine lists twice counts once.
-- Each spelling of an unrecognized name is its own item, whatever its versions. No exception can
-  excuse it until the catalog gives it one product.
+- Each spelling of an unrecognized name is its own item, whatever its versions, even if only a
+  trademark sign sets it apart. No exception can excuse it until the catalog gives it one product.
+- The letter or digit after a trademark sign may be of any script.
 - An exception for a suite covers each of its components separately.
 - An excused difference is an individual difference that's marked as excused, so a machine's approved
   build is just its role's.

@@ -29,12 +29,17 @@ The folder holds UTF-8 CSV files with headers, as [example/](example) does. Othe
 An exception counts from `from`, which may be blank, through `until`, including that last day. Write
 dates as 2027-03-31.
 
-**Names** have to match the catalog word for word. Case, spacing, trademark signs, parentheses,
-commas and lone dashes don't count. In the catalog, the word `#` stands for any version number, and
+**Names** have to match the catalog word for word. Case, spacing, parentheses, commas and lone
+dashes don't count. In the catalog, the word `#` stands for any version number, and
 `3.12.#` for any in that series, but `C#` and `v#` stand only for themselves. A `version` of `6` asks
 for 6 or 6.anything in the inventory's version column, whatever follows after a space, and a blank one
 takes any. So `6.2.1 (4501)` and `6 beta` both count as 6. Whatever else is installed is shown as
 unrecognized, in quotes, under its original name.
+
+**Trademark signs** are `®`, `™`, `(R)` and `(TM)`. One that's directly before a letter, a digit, `#`
+or `*` stands for a space, so `Java(TM)8` fits `Java 8`. Any other is as if it weren't there, so
+`SAS(R)/STAT` fits `SAS/STAT`. That goes for the inventory, the catalog and routine names alike, and
+catalog rows that then clash are refused.
 
 **Tags** such as `x64` and `en-US` are matched apart from the other words. A catalog row fits only a
 name that has all of the row's tags. Their place, order and repetition don't count, nor do further

@@ -15,9 +15,29 @@ const packaging: Set<Text> = Set.of([
 // Splits a name into lower-case words, without trademark signs, parentheses, commas or lone dashes.
 // Other punctuation stays, because Notepad++ isn't Notepad.
 pub fn words(name: Str) -> List<Text> {
-  var tidy = unicode.name_key(name)
-  for mark in trademarks + separators { tidy = tidy.replace(mark, " ") }
+  var tidy = unicode.name_key(without_trademarks(name))
+  for mark in separators { tidy = tidy.replace(mark, " ") }
   unicode.words(tidy).filter(word => not dashes.has(word)).map(word => copy word)
+}
+
+// A sign stands for a space if a word could begin right after it, as in "Java(TM)8". Any other is
+// as if it weren't there, even inside another sign or between a letter and its accent.
+fn without_trademarks(name: Str) -> Text {
+  var kept = "", follows_sign = false
+  for char in name.chars {
+    if follows_sign and can_begin_word(char) { kept.push(' ') }
+    kept.push_char(char)
+
+    ended = trademarks.first_where(sign => kept.last_bytes(sign.size).equals_no_case_ascii(sign))
+    follows_sign = ended is not none
+    if ended is some(sign) { kept.truncate(kept.size - sign.size) }
+  }
+
+  kept
+}
+
+fn can_begin_word(char: Char) -> Bool {
+  unicode.is_letter(char) or unicode.is_digit(char) or char is '#' | '*'
 }
 
 // A tidied name. Its tags only say which processor or language an installer was for, so they're
