@@ -1429,3 +1429,58 @@ test "trademark signs are read the same way for routine names" with scenarios {
     expect run_command("in --on 2027-01-07") == CommandResult { stdout: expected }
   })
 }
+
+test "a name that's routine for one role isn't hidden on a machine that isn't compared"
+    with scenarios {
+  expected = """
+    Workstations against their builds on 2027-01-07
+      1 machine: 1 as approved, 0 explained by groups, 0 unusual
+      4 differences: 0 in groups, 0 excused, 4 routine, 0 unexplained
+      2 other machines not compared
+
+    Unrecognized products
+      "Nmap" on 2 machines
+      "mimikatz" on 2 machines
+      "Dell Video Driver" on 1 machine
+
+    Not compared
+      WS-2: it has no role
+      WS-3: its role, Intern, has no build
+
+    Routine software
+      Drivers on 1 machine
+        "Dell Audio Driver" (unrecognized) on 1 machine
+      Tools on 1 machine
+        "Nmap" (unrecognized) on 1 machine
+        "Wireshark" (unrecognized) on 1 machine
+        "mimikatz" (unrecognized) on 1 machine
+
+    """
+  with_tool(() => {
+    write_rows("catalog", ["product,name,version", "Chrome,Chrome,"])
+    write_rows("builds", ["role,product", "Security,Chrome"])
+    write_rows("machines", ["machine,role", "WS-1,Security", "WS-3,Intern"])
+    write_rows("inventory", [
+      "machine,name",
+      "WS-1,Chrome",
+      "WS-1,mimikatz",
+      "WS-1,Nmap",
+      "WS-1,Wireshark",
+      "WS-1,Dell Audio Driver",
+      "WS-2,Chrome",
+      "WS-2,mimikatz",
+      "WS-2,Dell Audio Driver",
+      "WS-3,Nmap",
+      "WS-3,Dell Video Driver",
+    ])
+    write_rows("routine", [
+      "kind,role,product,name,until",
+      "Tools,Security,,mimikatz,",
+      "Tools,Security,,Nmap,",
+      "Tools,,,Nmap,2027-01-06",
+      "Tools,Security,,Wireshark,",
+      "Drivers,,,Dell * Driver,2027-01-07",
+    ])
+    expect run_command("in --on 2027-01-07") == CommandResult { stdout: expected }
+  })
+}
