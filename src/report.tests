@@ -344,17 +344,27 @@ test "routine software is listed by kind, with the machines where it's routine" 
   expect lines_under("Routine software", printed) == expected
 }
 
-test "an unrecognized name is only left out if it's shown as routine wherever it's compared" (
+test "an unrecognized name is only left out if it's shown as routine, and is so on every machine" (
   seed: u64,
 ) {
   var rng = random.new(seed)
-  RoutineSample { machines, declared, printed } = RoutineSample(edit rng)
-  (found, defined) = samples.surveyed(machines, edit rng)
-  expected = lines_under("Unrecognized products", whole_fleet(found, defined)).filter(line => {
-    meaning = "?{line[1..].cut('"').0}"
-    holders = samples.compared(machines).filter(each => each.installed().has(meaning))
-    holders.is_empty() or holders.any(each => not each.routine(declared).has(meaning))
+  machines = samples.generate(edit rng)
+
+  // A row for each role covers every compared machine, as a blank role does, but no other machine.
+  spells_out_roles = each(false, true)
+  declared = samples.draw_declarations(edit rng).flat_map(row => {
+    if row.role != "" or not spells_out_roles { return List.filled(1, row) }
+    samples.builds.keys().map(role => Declaration { ..row, role })
   })
 
-  expect lines_under("Unrecognized products", printed) == expected
+  (audited, defined) = samples.surveyed(machines, edit rng)
+  expected = lines_under("Unrecognized products", whole_fleet(audited, defined)).filter(line => {
+    meaning = "?{line[1..].cut('"').0}"
+    holders = machines.filter(each => each.installed().has(meaning))
+    samples.compared(holders).is_empty()
+      or holders.any(each => each.kind_of(meaning, declared) is none)
+  })
+
+  (found, _) = samples.surveyed(machines, edit rng, declared)
+  expect lines_under("Unrecognized products", whole_fleet(found, defined)) == expected
 }

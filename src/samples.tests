@@ -115,16 +115,20 @@ pub fn Workstation.exception_ended(self, drift: Drift) -> Int? {
   @grants_for(drift).map(grant => grant.until).filter(day => day < today).max()
 }
 
+// The first kind of the rows that are in force for this machine, and cover that meaning.
+pub fn Workstation.kind_of(self, meaning: Text, declared: [Declaration]) -> Text? {
+  in_force =
+    declared.filter(row => (row.role == "" or row.role == @role) and (row.until else 31) >= today)
+  in_force.filter(row => row.covers.has(meaning)).map(row => row.kind).min()
+}
+
 // The kind of each meaning that's routine on this machine.
 pub fn Workstation.routine(self, declared: [Declaration]) -> Map<Text, Text> {
   if @gap() is not none { return Map() }
-  in_force =
-    declared.filter(row => (row.role == "" or row.role == @role) and (row.until else 31) >= today)
   Map.of_pairs(@installed().filter_map(meaning => {
     if builds[@role].has(meaning) { return none }
     if @excused_until(Drift { change: "extra", meaning }) is not none { return none }
-    kind = try in_force.filter(row => row.covers.has(meaning)).map(row => row.kind).min()
-    some((meaning, kind))
+    some((meaning, try @kind_of(meaning, declared)))
   }))
 }
 
