@@ -38,6 +38,8 @@
 20. Dropping such a group changes no other group's machines, differences or heading, nor their order.
 21. A trademark sign that isn't directly before a letter, a digit, `#` or `*` never changes what a
     name means.
+22. "Unrecognized products" leaves out a name only if, on every machine that has it, a routine row in
+    force for that machine fits it.
 
 ## Other rules
 - Machines and roles are matched in any case. Products and suites have to be spelled in the other

@@ -84,7 +84,8 @@ A routine difference is an individual one: it counts toward no group, and makes 
 The summary counts it, `--machine` marks it as in `[routine: Drivers]`, and the JSON as in
 `"routine":"Drivers"`. The report ends with "Routine software", which counts the machines where each
 kind and name is routine. "Unrecognized products" leaves out a name that's shown there, if it's routine
-on every compared machine that has it. The JSON's `unrecognized` leaves out none.
+on every compared machine that has it. But if a machine that isn't compared has the name, it stays,
+unless a row in force with a blank role fits it. The JSON's `unrecognized` leaves out none.
 
 **Groups.** A machine joins a group if it has three quarters of the group's differences, not counting
 any that are excused, routine or in another group. It may be in several groups. Where the report says

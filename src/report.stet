@@ -4,6 +4,7 @@ import ./account { Account }
 import ./grouping { Group }
 import ./history
 import ./policy { Policy }
+import ./routine { Routine }
 import ./software { Difference, Software }
 import ./suites { Suite }
 import ./survey { Survey }
@@ -200,8 +201,8 @@ fn tally_routine(accounts: [Account]) -> Map<Text, Tally> {
   kinds
 }
 
-// The names that "Routine software" shows, and that are routine on every compared machine that has
-// them.
+// The names that "Routine software" shows, and that a row in force fits on every machine that has
+// them. For a machine that isn't compared, that has to be a row with a blank role.
 fn wholly_routine(found: Survey, kinds: Map<Text, Tally>) -> Set<Text> {
   var counts = Map<Text, Int>()  // A name's kind can differ from role to role.
   for _, tally in kinds {
@@ -210,9 +211,11 @@ fn wholly_routine(found: Survey, kinds: Map<Text, Tally>) -> Set<Text> {
     }
   }
 
-  skipped = Set.of(found.skipped.map(each => each.name))
+  var for_any_role = Routine(found.rules.filter(rule => rule.role is none))
   counts.retain((name, count) => {
-    count == found.unrecognized[name].machines.count(machine => not skipped.has(machine))
+    extra = software.extra(software.unrecognized(name))
+    count == found.unrecognized[name].machines.size
+      or for_any_role.kind_of(extra, "", found.today) is not none
   })
 
   Set.of(counts.keys())

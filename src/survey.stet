@@ -9,6 +9,7 @@ import ./software { Difference }
 // A group's members are positions in `accounts`. Its number is its own position plus one.
 pub type Survey {
   pub readonly today: Date,
+  pub readonly rules: List<Rule>,
   pub readonly accounts: List<Account>,
   pub readonly groups: List<Group>,
   pub readonly skipped: List<Skipped>,
@@ -92,7 +93,7 @@ pub fn Survey.new(
     open_is_left(difference, accounts, unexplained, groups)
   }
 
-  Survey { today, accounts, groups, skipped, unrecognized }
+  Survey { today, rules, accounts, groups, skipped, unrecognized }
 }
 
 fn open_accounts(take machines: List<Machine>, today: Date, rules: [Rule]) -> List<Account> {
