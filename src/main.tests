@@ -1484,3 +1484,57 @@ test "a name that's routine for one role isn't hidden on a machine that isn't co
     expect run_command("in --on 2027-01-07") == CommandResult { stdout: expected }
   })
 }
+
+test "expired exceptions on just half of the machines don't hide an unfinished upgrade"
+    with scenarios {
+  expected = """
+    Workstations against their builds on 2027-01-07
+      7 machines: 0 as approved, 7 explained by groups, 0 unusual
+      14 differences: 14 in groups, 0 excused, 0 unexplained
+
+      Group  Machines  Differences  Likely history
+          1         4            2  an unfinished upgrade
+          2         3            2  exceptions that have expired
+
+    Group 1: an unfinished upgrade
+      missing  Zoom 6
+      extra    Zoom 5
+      Roles: Sales (4)
+      Machines: WS-1, WS-2, WS-3, WS-4
+      Exception expired on: WS-1, WS-2
+
+    Group 2: exceptions that have expired
+      missing  Java 17
+      extra    Java 8
+      Roles: HR (3)
+      Machines: WS-5, WS-6, WS-7
+      Exception expired on: WS-5, WS-6
+
+    """
+  with_tool(() => {
+    write_rows("catalog", [
+      "product,name,version", "Zoom 5,Zoom,5", "Zoom 6,Zoom,6", "Java 8,Java,8", "Java 17,Java,17",
+    ])
+    write_rows("builds", ["role,product", "Sales,Zoom 6", "HR,Java 17"])
+    write_rows("machines", [
+      "machine,role", "WS-1,Sales", "WS-2,Sales", "WS-3,Sales", "WS-4,Sales", "WS-5,HR", "WS-6,HR",
+      "WS-7,HR",
+    ])
+    write_rows("inventory", [
+      "machine,name,version", "WS-1,Zoom,5.9", "WS-2,Zoom,5.9", "WS-3,Zoom,5.9", "WS-4,Zoom,5.9",
+      "WS-5,Java,8.0", "WS-6,Java,8.0", "WS-7,Java,8.0",
+    ])
+    write_rows("exceptions", [
+      "machine,allows,product,from,until",
+      "WS-1,extra,Zoom 5,,2026-12-31",
+      "WS-1,missing,Zoom 6,,2026-12-31",
+      "WS-2,extra,Zoom 5,,2026-12-31",
+      "WS-2,missing,Zoom 6,,2026-12-31",
+      "WS-5,extra,Java 8,,2026-12-31",
+      "WS-5,missing,Java 17,,2026-12-31",
+      "WS-6,extra,Java 8,,2026-12-31",
+      "WS-6,missing,Java 17,,2026-12-31",
+    ])
+    expect run_command("in --on 2027-01-07") == CommandResult { stdout: expected }
+  })
+}
