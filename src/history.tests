@@ -1,6 +1,7 @@
 import random
 import ./account { Machine }
 import ./catalog { Catalog }
+import ./exceptions { Exception }
 import ./fleet { Fleet }
 import ./grouping { Member }
 import ./helpers { date, differences, products }
@@ -187,4 +188,66 @@ test "a heading says whether machines with another build kept their own" (seed: 
   }
 
   expect finance_headings(finance, machines) == [expected]
+}
+
+// Builds, and machines whose roles have them.
+data Company { builds: List<Build>, machines: List<Machine> }
+
+// Each group, with its heading.
+fn Company.headings(self) -> List<(Group, Text)> {
+  defined = Policy {
+    catalog: Catalog.new(),
+    suites: [Suite { name: "Office", components: products("Word, Excel, Access") }],
+    builds: Map.of(@builds, build => (build.role.lower_ascii(), build)),
+  }
+
+  found =
+    Survey(Fleet { machines: @machines, skipped: [], unrecognized: Map() }, date("2027-01-07"), 3)
+  found.groups.map(group => (group, guess(group, found.accounts, defined).title()))
+}
+
+// The builds overlap. Machines of a few roles were all given the first, and then each gained or
+// lost each product with the chance `noise`.
+fn draw_company(noise: F64, edit rng: random.Rng) -> Company {
+  known = products("Word, Excel, Access, SAP, Tax, CRM, Zoom 5, Zoom 6, Zoom 2020")
+  var roles: List<Text> = ["Audit", "billing", "Finance", "hr", "Legal", "Sales"]
+  rng.shuffle(edit roles)
+  builds =
+    roles.map(role => Build { role, products: Frozen.of(known.filter(_ => rng.chance(0.5))) })
+
+  reimaged = 1 + rng.below(3)
+  machines = List.filled_by(3 + rng.below(10), _ => {
+    own = builds[1 + rng.below(reimaged)]
+    installed = known.filter(item => builds[0].products.has(item) != rng.chance(noise))
+    Machine { name: "", role: own.role, build: own.products, installed }
+  })
+
+  Company { builds, machines }
+}
+
+test "expired exceptions head a group if most machines have them all, and else change nothing" (
+  seed: u64,
+) {
+  var rng = random.new(seed)
+  var company = draw_company(each(0.0, 0.1), edit rng)
+  without = company.headings()
+  for edit machine in company.machines {
+    coverage = [0.0, 0.8, 1.0][rng.below(3)]
+    changes = machine.build.map(item => software.missing(item))
+      + machine.installed.map(item => software.extra(item))
+    machine.granted = changes
+      .filter(_ => rng.chance(coverage))
+      .map(allows => Exception { allows, until: date("2027-01-06") })
+  }
+
+  expected: List<Text> = without.map(((group, heading)) => {
+    lapsed = group.members.count(member => {
+      granted = company.machines[member.machine].granted
+      member.shares.all(share => granted.any(each => each.allows == share))
+    })
+
+    if lapsed > group.members.size / 2 { "exceptions that have expired" } else { heading }
+  })
+
+  expect company.headings().map(each => each.1) == expected
 }
