@@ -106,6 +106,10 @@ unrecognized names. One cataloged product keeps a group, however small. What a d
 individual and unexplained, and the other groups stay as they are. No option changes this. But if
 dropping groups leaves a name unexplained on 25 machines, it becomes a group of its own, as in 3 above.
 
+**Expired exceptions.** A group is headed "exceptions that have expired" if, on more than half of its
+machines, every difference in that group has an expired exception. A difference under "but not" needs
+none. Otherwise the group has the heading that it would have with no expired exceptions.
+
 **Upgrades.** Names can't always say which of two versions is newer. A product's version is a year if
 the first number in its name, as the report shows it and up to any dot, is from 1990 through 2099. A
 year and a version that isn't one, such as Word 2016 and Word 365, can't be put in order. Of any other

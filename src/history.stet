@@ -38,14 +38,15 @@ pub fn History.title(self) -> Text {
 }
 
 pub fn guess(group: Group, accounts: [Account], defined: Policy) -> History {
+  lapsed = group.members.count(member => {
+    member.shares.all(each => accounts[member.machine].standing(each) is :expired(_))
+  })
+
+  if 2 * lapsed > group.members.size { return :expired_exceptions }
+
   var votes = Map<History, Int>(), by_role = Map<Text, History>()
   for member in group.members {
     subject = accounts[member.machine]
-    if member.shares.all(each => subject.standing(each) is :expired(_)) {
-      votes.increment(:expired_exceptions)
-      continue
-    }
-
     votes.increment(by_role.get_or_insert_by(subject.machine.role, () => {
       guess_from_build(group.differences, subject.machine.build, defined)
     }))
