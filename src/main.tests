@@ -1538,3 +1538,128 @@ test "expired exceptions on just half of the machines don't hide an unfinished u
     expect run_command("in --on 2027-01-07") == CommandResult { stdout: expected }
   })
 }
+
+// Each build is a role and its products, with spaces between them.
+fn write_departments(builds: [(Str, Str)], batches: [Batch]) {
+  products = builds.flat_map(((_, names)) => spaced(names))
+  rows = builds.flat_map(((role, names)) => names.words().map(name => "{role},{name}"))
+  write_fleet(Set.of(products).keys(), rows, batches, n => "WS-{n}")
+}
+
+fn spaced(names: Str) -> List<Text> { names.words().map(name => copy name) }
+
+test "machines with exactly the Finance build aren't said to have Audit's" with scenarios {
+  expected = """
+    Workstations against their builds on 2027-01-07
+      9 machines: 0 as approved, 9 explained by groups, 0 unusual
+      36 differences: 36 in groups, 0 excused, 0 unexplained
+
+      Group  Machines  Differences  Likely history
+          1         9            3  the Finance build in place of their own
+          2         3            1  approved software that was removed or never arrived
+          3         3            1  approved software that was removed or never arrived
+          4         3            1  approved software that was removed or never arrived
+
+    Group 1: the Finance build in place of their own
+      extra    Ledger
+      extra    SAP
+      extra    Tax
+      Roles: HR (3), Legal (3), Sales (3)
+      Machines: WS-1, WS-2, WS-3, WS-4, WS-5, WS-6, WS-7, WS-8, WS-9
+
+    Group 2: approved software that was removed or never arrived
+      missing  CRM
+      Roles: Sales (3)
+      Machines: WS-1, WS-2, WS-3
+
+    Group 3: approved software that was removed or never arrived
+      missing  Cases
+      Roles: Legal (3)
+      Machines: WS-7, WS-8, WS-9
+
+    Group 4: approved software that was removed or never arrived
+      missing  Payroll
+      Roles: HR (3)
+      Machines: WS-4, WS-5, WS-6
+
+    """
+  with_tool(() => {
+    builds = [
+      ("Sales", "Word Excel Outlook CRM"),
+      ("HR", "Word Excel Outlook Payroll"),
+      ("Legal", "Word Excel Outlook Cases"),
+      ("Finance", "Word Excel Outlook SAP Tax Ledger"),
+      ("Audit", "SAP Tax Ledger ACL"),
+    ]
+    installed = spaced("Word Excel Outlook SAP Tax Ledger")
+    write_departments(builds, ["Sales", "HR", "Legal"].map(role => Batch {
+      count: 3,
+      role,
+      installed,
+    }))
+
+    expect run_command("in --on 2027-01-07") == CommandResult { stdout: expected }
+  })
+}
+
+test "of builds that fit as well, the smallest is named, and then the first in any case"
+    with scenarios {
+  expected = """
+    Workstations against their builds on 2027-01-07
+      3 machines: 0 as approved, 3 explained by groups, 0 unusual
+      9 differences: 9 in groups, 0 excused, 0 unexplained
+
+      Group  Machines  Differences  Likely history
+          1         3            3  the billing build on top of their own
+
+    Group 1: the billing build on top of their own
+      extra    Ledger
+      extra    SAP
+      extra    Tax
+      Roles: Sales (3)
+      Machines: WS-1, WS-2, WS-3
+
+    """
+  with_tool(() => {
+    builds = [
+      ("Sales", "Word Excel Outlook CRM"),
+      ("Accounts", "Word Excel Outlook CRM SAP Tax Ledger Bank"),
+      ("Finance", "Word Excel Outlook SAP Tax Ledger Bank"),
+      ("billing", "Word Excel Outlook SAP Tax Ledger Invoices"),
+      ("Kiosk", "SAP Tax"),
+    ]
+    installed = spaced("Word Excel Outlook CRM SAP Tax Ledger")
+    write_departments(builds, [Batch { count: 3, installed }])
+    expect run_command("in --on 2027-01-07") == CommandResult { stdout: expected }
+  })
+}
+
+test "routine software counts as installed when a build is named, in the JSON too" with scenarios {
+  after_name =
+    `","role":"Sales","suites":[],"group_differences":[{"change":"extra","name":"Ledger",`
+      + `"recognized":true,"group":1},{"change":"extra","name":"SAP","recognized":true,`
+      + `"group":1},{"change":"extra","name":"Tax","recognized":true,"group":1}],`
+      + `"individual_differences":[{"change":"extra","name":"Project","recognized":true,`
+      + `"routine":"Tools"},{"change":"extra","name":"Visio","recognized":true,`
+      + `"routine":"Tools"}]}`
+  expected =
+    `{"date":"2027-01-07","builds":{"Audit":["ACL","Ledger","SAP","Tax"],"Finance":["Ledger",`
+      + `"Project","SAP","Tax","Visio","Word"],"Sales":["CRM","Word"]},"groups":[{"number":1,`
+      + `"history":"the Finance build on top of their own","differences":[{"change":"extra",`
+      + `"name":"Ledger","recognized":true},{"change":"extra","name":"SAP","recognized":true},`
+      + `{"change":"extra","name":"Tax","recognized":true}],"machines":["WS-1","WS-2","WS-3"]}],`
+      + `"machines":[`
+      + ["WS-1", "WS-2", "WS-3"].map(name => `{"name":"` + name + after_name).join(",")
+      + `],"unrecognized":[],"not_compared":[]}`
+  with_tool(() => {
+    builds = [
+      ("Sales", "Word CRM"),
+      ("Finance", "Word SAP Tax Ledger Visio Project"),
+      ("Audit", "SAP Tax Ledger ACL"),
+    ]
+    installed = spaced("Word CRM SAP Tax Ledger Visio Project")
+    write_departments(builds, [Batch { count: 3, installed }])
+    write_rows("routine", ["kind,role,product,name,until", "Tools,,Visio,,", "Tools,,Project,,"])
+    expect run_command("in --on 2027-01-07 --json") == CommandResult { stdout: "{expected}\n" }
+  })
+}
