@@ -251,3 +251,115 @@ test "expired exceptions head a group if most machines have them all, and else c
 
   expect company.headings().map(each => each.1) == expected
 }
+
+test "machines with exactly one build aren't said to have a build with a product that they lack" (
+  seed: u64,
+) {
+  var rng = random.new(seed)
+  company = draw_company(0.0, edit rng)
+  for (_, heading) in company.headings() {
+    named = company.builds.first_where(build => heading.starts_with("the {build.role} build"))
+      else continue
+    expect company.builds[0].products.has_all(named.products)
+  }
+}
+
+// A plain model of the headings of drawn companies, which have no exceptions.
+fn Company.model_heading(self, group: Group) -> History {
+  changes = group.differences
+  machines = group.members.map(member => @machines[member.machine])
+  votes = machines.filter_map(machine => @model_vote(changes, machine.build))
+  winner = votes.first_where(vote => votes.count(each => each == vote) > machines.size / 2) else {
+    extras = changes.count(each => each.change == :extra)
+    return if extras == 0 {
+      :not_installed
+    } else if extras == changes.size {
+      :added
+    } else {
+      :unknown
+    }
+  }
+
+  :other_build(role) = winner else return winner
+  suggested = @builds.first_where(build => build.role == role) else panic("votes are for builds")
+  rivals =
+    @builds.filter(build => accounted(build, changes).size >= accounted(suggested, changes).size)
+  named = rivals.sorted_by(build => {
+    lacked = machines.sum(machine => build.products.difference(machine.installed).size)
+    (lacked, build.products.size, build.role.lower_ascii())
+  })[0]
+
+  // How many products of its own each machine has, and how many it lacks.
+  fates = machines.map(machine => {
+    own = machine.build.difference(named.products)
+    (own.intersection(machine.installed).size, own.difference(machine.installed).size)
+  })
+
+  if fates.count(((kept, lost)) => lost > 0 and lost >= 3 * kept) > machines.size / 2 {
+    return :swapped_build(named.role)
+  }
+
+  if fates.count(((kept, lost)) => kept >= 3 * lost) > machines.size / 2 {
+    return :added_build(named.role)
+  }
+
+  :other_build(named.role)
+}
+
+fn accounted(build: Build, changes: [Difference]) -> List<Difference> {
+  changes.filter(each => match each.change {
+    :extra => build.products.has(each.software)
+    :missing => not build.products.has(each.software)
+  })
+}
+
+fn Company.model_vote(self, changes: [Difference], own: Set<Software>) -> History? {
+  zooms = products("Zoom 5, Zoom 6, Zoom 2020")
+  (approved, found) =
+    (zooms.intersection(own), zooms.filter(item => changes.has(software.extra(item))))
+  pairs = found.keys().flat_map(extra => approved.map(item => "{extra.name} for {item.name}"))
+  involved = changes.count(each => approved.union(found).has(each.software))
+  if not pairs.is_empty() and 4 * involved >= 3 * changes.size {
+    if pairs.has("Zoom 5 for Zoom 6") { return :unfinished_upgrade }
+    return if pairs.any(pair => pair.count("2020") == 1) { :other_version } else { :early_upgrade }
+  }
+
+  plausible = @builds.filter(build => {
+    toward = accounted(build, changes)
+    gained = toward.count(each => each.change == :extra)
+    toward.size >= 2
+      and 4 * toward.size >= 3 * changes.size
+      and gained > 0
+      and 4 * gained >= 3 * build.products.difference(own).size
+  })
+
+  best = plausible.min_by(
+    build => (-accounted(build, changes).size, build.products.size, build.role.lower_ascii())
+  )
+  if best is some(build) { return :other_build(build.role) }
+
+  office = products("Word, Excel, Access")
+  is_part = changes.size < 3 and changes.all(each => office.has(each.software))
+  if is_part and own.has_all(office) { :incomplete_suite("Office") } else { none }
+}
+
+test "headings agree with a plain model" (seed: u64) {
+  var rng = random.new(seed)
+  company = draw_company(each(0.0, 0.1, 0.25), edit rng)
+  for (group, heading) in company.headings() {
+    expect heading == company.model_heading(group).title()
+  }
+}
+
+test "drawn companies reach every heading of the model" {
+  var rng = random.new(1), seen = List<Text>()
+  for _ in 0..300 {
+    seen += draw_company(0.1, edit rng).headings().map(each => each.1)
+  }
+
+  phrases = [
+    "unfinished", "ahead", "another version", "some of their own", "in place", "on top",
+    "incomplete", "removed", "added", "unknown",
+  ]
+  expect phrases.filter(phrase => not seen.any(each => each.contains(phrase))).is_empty()
+}
