@@ -40,6 +40,8 @@
     name means.
 22. "Unrecognized products" leaves out a name only if, on every machine that has it, a routine row in
     force for that machine fits it.
+23. If a group's machines all have exactly the same build installed, its heading names no build with
+    a product that they lack.
 
 ## Other rules
 - Machines and roles are matched in any case. Products and suites have to be spelled in the other
@@ -75,8 +77,7 @@
 - A routine name with no words but tags, or none at all, as in "(R)", is refused. `3.12.#` isn't.
 - The plain report writes an invisible or control character as <U+200B>. The JSON has the name as it is.
 - A group's likely history is a guess. It takes two products for versions of one if their catalog
-  names differ only in numbers. Of several builds that fit as well, it names the smallest, and then
-  the first by name in any case.
+  names differ only in numbers.
 - A number in a product's name is a word of digits and dots, whose leading zeros don't count. So the
   first number of "7-Zip 2019" is 2019, and "Word2016" has none.
 - Another build is "in place of their own" if most of the group's machines lack three quarters of the

@@ -122,6 +122,17 @@ products gets the first of these headings that fits, if most of its machines agr
 | another version of approved software | some extra version and an approved one can't be put in order |
 | an upgrade ahead of the build | otherwise |
 
+**Another department's build.** A build *accounts for* a group's extra if it has that product, and for
+a missing product if it hasn't. Unless a group is an upgrade for it, a machine points to a build that
+accounts for three quarters of the group's differences, and at least two, if the group's extras include
+three quarters of what that build adds to the machine's own, and at least one. Of several, it points to
+the one that accounts for most.
+
+A heading names a build if more than half of the group's machines point to the same one. Every build
+that accounts for at least as many differences is then considered. The heading names the one of which
+the group's machines lack the fewest products, added up over their inventories. Routine software counts
+as installed. In a tie, at either step, the smallest is taken, and then the first by name in any case.
+
 ## How sure it is
 The proofs start once the files have been read, and stop before the report is put into words. Below,
 a difference is *unexplained* if it isn't excused, routine or in a group.

@@ -55,10 +55,33 @@ pub fn guess(group: Group, accounts: [Account], defined: Policy) -> History {
   for history, count in votes {
     if 2 * count <= group.members.size { continue }
     :other_build(role) = history else return history
-    return with_own_builds(defined.builds[unicode.name_key(role)], group, accounts)
+    needed = accounted_for(defined.builds[unicode.name_key(role)], group.differences).size
+    rivals =
+      defined.builds.values().filter(each => accounted_for(each, group.differences).size >= needed)
+    return with_own_builds(least_lacked(rivals, group, accounts), group, accounts)
   }
 
   plain_guess(group.differences)
+}
+
+// The extras that the build has, and the missing products that it hasn't.
+fn accounted_for(build: Build, differences: [Difference]) -> List<Difference> {
+  differences.filter(each => build.products.has(each.software) == (each.change == :extra))
+}
+
+// The build of which the group's machines lack the fewest products, all told.
+fn least_lacked(rivals: [Build], group: Group, accounts: [Account]) -> Build {
+  if rivals is [only] { return only }
+
+  var holders = Map<Software, Int>()
+  for member in group.members {
+    for item in accounts[member.machine].machine.installed { holders.increment(item) }
+  }
+
+  rivals.min_by(build => {
+    lacked = build.products.keys().sum(item => group.members.size - (holders.get(item) else 0))
+    (lacked, build.products.size, unicode.name_key(build.role))
+  }) else panic("the build that was voted for is a rival")
 }
 
 // Says what became of the members' own builds. That's read from their inventories, since what they
@@ -138,8 +161,7 @@ fn other_build(differences: [Difference], own: Set<Software>, defined: Policy) -
   builds = defined.builds.values()
   var best: History? = none, best_size = 1  // A single product isn't a build.
   for other in builds.sorted_by(each => (each.products.size, unicode.name_key(each.role))) {
-    toward =
-      differences.filter(each => other.products.has(each.software) == (each.change == :extra))
+    toward = accounted_for(other, differences)
     gained = toward.count(each => each.change == :extra)
     if toward.size <= best_size or not is_most(toward.size, differences.size) { continue }
     if not is_most(gained, other.products.difference(own).size) { continue }
