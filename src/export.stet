@@ -2,7 +2,7 @@
 import json { Json }
 import time { Date }
 import ./account { Account }
-import ./history
+import ./history { History }
 import ./policy { Policy }
 import ./software { Change, Difference }
 import ./suites { Suite }
@@ -48,12 +48,13 @@ pub data UnrecognizedEntry { name: Text, versions: List<Text>, machines: List<Te
 pub data SkippedEntry { name: Text, reason: Text }
 
 pub fn to_json(found: Survey, defined: Policy) -> Text {
+  histories = history.guess(found.groups, found.accounts, defined)
   document = Document {
     date: found.today,
     builds: Map.of(defined.builds.values().sorted_by(build => build.role), build => {
       (build.role, build.products.map(item => item.name).sorted())
     }),
-    groups: List.filled_by(found.groups.size, at => group_entry(at, found, defined)),
+    groups: List.filled_by(found.groups.size, at => group_entry(at, found, histories[at])),
     machines: found.accounts.map(each => machine_entry(each, defined.suites)),
     unrecognized: found.unrecognized.keys().sorted().map(name => {
       seen = found.unrecognized[name]
@@ -72,11 +73,11 @@ pub fn to_json(found: Survey, defined: Policy) -> Text {
   "{json.encode(document)}\n"
 }
 
-fn group_entry(at: Int, found: Survey, defined: Policy) -> GroupEntry {
+fn group_entry(at: Int, found: Survey, guessed: History) -> GroupEntry {
   group = found.groups[at]
   GroupEntry {
     number: at + 1,
-    history: history.guess(group, found.accounts, defined).title(),
+    history: guessed.title(),
     differences: group.differences.map(each => difference_entry(each)),
     machines: group.members.map(member => found.accounts[member.machine].machine.name),
   }

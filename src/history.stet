@@ -2,11 +2,12 @@
 // is reported as a difference.
 import unicode
 import ./account { Account }
+import ./builds { Builds, Lead }
 import ./grouping { Group }
 import ./names
 import ./policy { Build, Policy }
 import ./software { Difference, Software }
-import ./suites
+import ./suites { Suite }
 
 pub type History =
   | expired_exceptions
@@ -37,36 +38,104 @@ pub fn History.title(self) -> Text {
   }
 }
 
-pub fn guess(group: Group, accounts: [Account], defined: Policy) -> History {
+// Each group's history.
+pub fn guess(groups: [Group], accounts: [Account], defined: Policy) -> List<History> {
+  builds = Builds(defined.builds.values())
+  var polls = groups.map(group => Poll(group.differences, builds))
+
+  // Going role by role studies each build once, however many groups its machines are in.
+  for _, voters in voters_by_role(groups, accounts) {
+    var own = OwnBuild(voters.build, defined.suites)
+    for alike in voters.groups.chunks_by(at => at) {
+      at = alike[0]
+      vote = upgrade(polls[at], groups[at].differences, own)
+        else other_build(polls[at].leads, edit own, builds)
+        else incomplete_suite(groups[at].differences, own)
+        else continue
+      polls[at].votes.get_or_insert(vote, 0) += alike.size
+    }
+  }
+
+  List.filled_by(groups.size, at => decide(polls[at], groups[at], accounts, builds))
+}
+
+// One role's machines. A group's position is in `groups` once for each of them that it has.
+data Voters { build: Frozen<Set<Software>>, groups: List<Int> = [] }
+
+fn voters_by_role(groups: [Group], accounts: [Account]) -> Map<Text, Voters> {
+  var by_role = Map<Text, Voters>()
+  for at, group in groups {
+    for member in group.members {
+      machine = accounts[member.machine].machine
+      by_role.get_or_insert_by(machine.role, () => Voters { build: machine.build }).groups.push(at)
+    }
+  }
+
+  by_role
+}
+
+// What a group's differences say whatever the role, and how many machines suggest each history.
+data Poll {
+  releases: List<Release>,  // The extras that have a version.
+  displaced: List<Software>,  // The missing products that are other versions of those.
+  leads: List<Lead>,  // The builds that could get votes, starting with those that account for most.
+  votes: Map<History, Int> = Map(),
+}
+
+fn Poll.new(differences: [Difference], builds: Builds) -> Poll {
+  extras = software.with_change(differences, :extra)
+  releases = extras.filter_map(item => release_of(item))
+  families = Set.of(releases.map(found => found.family))
+  displaced = software.with_change(differences, :missing)
+    .filter(item => { release_of(item) is some(lost) and families.has(lost.family) })
+
+  // A single product isn't a build. Most groups stop here, and never go through the builds.
+  if differences.size < 2 or not extras.any(item => builds.any_has(item)) {
+    return Poll { releases, displaced, leads: [] }
+  }
+
+  leads =
+    builds.leads(differences, (3 * differences.size).ceil_div(4)).filter(lead => lead.gained > 0)
+  Poll { releases, displaced, leads: leads.sorted_by(lead => -lead.accounted) }
+}
+
+// What a role's build says, whatever the group.
+data OwnBuild {
+  products: Frozen<Set<Software>>,
+  suites: List<Suite>,
+  // Each family's latest year, and its latest other version.
+  newest: Map<List<Text>, List<Release>>,
+  overlaps: List<Int>? = none,  // With each other build. Most roles never need these.
+}
+
+fn OwnBuild.new(products: Frozen<Set<Software>>, known: [Suite]) -> OwnBuild {
+  var newest = products.filter_map(item => release_of(item)).group_by(each => each.family)
+  for _, edit alike in newest {
+    alike.sort_by(each => (each.is_year, each.version))
+    alike.reverse()
+    alike.dedup_by(each => each.is_year)
+  }
+
+  OwnBuild { products, suites: suites.condense(products, known).suites, newest }
+}
+
+fn decide(poll: Poll, group: Group, accounts: [Account], builds: Builds) -> History {
   lapsed = group.members.count(member => {
     member.shares.all(each => accounts[member.machine].standing(each) is :expired(_))
   })
 
   if 2 * lapsed > group.members.size { return :expired_exceptions }
 
-  var votes = Map<History, Int>(), by_role = Map<Text, History>()
-  for member in group.members {
-    subject = accounts[member.machine]
-    votes.increment(by_role.get_or_insert_by(subject.machine.role, () => {
-      guess_from_build(group.differences, subject.machine.build, defined)
-    }))
-  }
-
-  for history, count in votes {
+  for history, count in poll.votes {
     if 2 * count <= group.members.size { continue }
     :other_build(role) = history else return history
-    needed = accounted_for(defined.builds[unicode.name_key(role)], group.differences).size
-    rivals =
-      defined.builds.values().filter(each => accounted_for(each, group.differences).size >= needed)
+    winner = poll.leads.first_where(lead => builds.all[lead.at].role == role)
+      else panic("only a lead gets votes")
+    rivals = builds.leads(group.differences, winner.accounted).map(lead => builds.all[lead.at])
     return with_own_builds(least_lacked(rivals, group, accounts), group, accounts)
   }
 
   plain_guess(group.differences)
-}
-
-// The extras that the build has, and the missing products that it hasn't.
-fn accounted_for(build: Build, differences: [Difference]) -> List<Difference> {
-  differences.filter(each => build.products.has(each.software) == (each.change == :extra))
 }
 
 // The build of which the group's machines lack the fewest products, all told.
@@ -105,26 +174,16 @@ fn plain_guess(differences: [Difference]) -> History {
   if differences.all(each => each.change == :extra) { :added } else { :unknown }
 }
 
-fn guess_from_build(differences: [Difference], build: Set<Software>, defined: Policy) -> History {
-  upgrade(differences, build)
-    else other_build(differences, build, defined)
-    else incomplete_suite(differences, build, defined)
-    else plain_guess(differences)
-}
-
 fn is_most(part: Int, whole: Int) -> Bool { part > 0 and 4 * part >= 3 * whole }
 
 // Most of the differences are other versions of approved products, or the versions they displace.
-fn upgrade(differences: [Difference], build: Set<Software>) -> History? {
-  var involved = Set<Software>(), is_behind = false, is_unordered = false
-  for difference in differences {
-    if difference.change != :extra or not difference.software.is_recognized { continue }
-    found = Release(difference.software.name)
-    for item in build {
-      approved = Release(item.name)
-      if approved.family != found.family { continue }
-      if found.version.is_empty() or approved.version.is_empty() { continue }
-      involved.extend([item, difference.software])
+fn upgrade(poll: Poll, differences: [Difference], own: OwnBuild) -> History? {
+  var explained = poll.displaced.count(item => own.products.has(item))
+  var is_behind = false, is_unordered = false
+  for found in poll.releases {
+    relatives = own.newest.get(found.family) else continue
+    explained += 1
+    for approved in relatives {
       if found.is_year != approved.is_year {
         is_unordered = true  // The names don't say whether Word 2016 came before Word 365.
       } else if found.version < approved.version {
@@ -133,7 +192,6 @@ fn upgrade(differences: [Difference], build: Set<Software>) -> History? {
     }
   }
 
-  explained = differences.count(each => involved.has(each.software))
   if not is_most(explained, differences.size) { return none }
   if is_behind { return :unfinished_upgrade }
   if is_unordered { :other_version } else { :early_upgrade }
@@ -154,27 +212,30 @@ fn Release.new(name: Str) -> Release {
   }
 }
 
+// It's none for an unrecognized name, and for a product whose name has no number.
+fn release_of(item: Software) -> Release? {
+  if not item.is_recognized { return none }
+  release = Release(item.name)
+  if release.version.is_empty() { none } else { release }
+}
+
 // Most of the differences lead toward another build, and they bring in most of what it adds.
-fn other_build(differences: [Difference], own: Set<Software>, defined: Policy) -> History? {
-  if differences.size < 2 { return none }  // There can be thousands of such groups, and of builds.
+fn other_build(leads: [Lead], edit own: OwnBuild, builds: Builds) -> History? {
+  if leads.is_empty() { return none }
 
-  builds = defined.builds.values()
-  var best: History? = none, best_size = 1  // A single product isn't a build.
-  for other in builds.sorted_by(each => (each.products.size, unicode.name_key(each.role))) {
-    toward = accounted_for(other, differences)
-    gained = toward.count(each => each.change == :extra)
-    if toward.size <= best_size or not is_most(toward.size, differences.size) { continue }
-    if not is_most(gained, other.products.difference(own).size) { continue }
-    best = :other_build(other.role)
-    best_size = toward.size
-  }
+  overlaps = own.overlaps.take() else builds.overlaps(own.products.keys())
+  best = leads.first_where(lead => {
+    added = builds.all[lead.at].products.size - overlaps[lead.at]
+    is_most(lead.gained, added)
+  })
 
-  best
+  own.overlaps = overlaps
+  best.map(lead => History.other_build(builds.all[lead.at].role))
 }
 
 // The differences are some, but not all, of the components of an approved suite.
-fn incomplete_suite(differences: [Difference], build: Set<Software>, defined: Policy) -> History? {
-  for suite in suites.condense(build, defined.suites).suites {
+fn incomplete_suite(differences: [Difference], own: OwnBuild) -> History? {
+  for suite in own.suites {
     is_within = differences.all(each => suite.components.has(each.software))
     if is_within and differences.size < suite.components.size {
       return :incomplete_suite(suite.name)

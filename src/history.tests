@@ -25,7 +25,7 @@ fn title_for(
   installed.extend(changes.filter(each => each.change == :extra).map(each => each.software))
   machine = Machine { name: "", role: "Sales", build: Frozen.of(build), installed }
   group = Group { differences: changes, members: [Member { machine: 0, shares: changes }] }
-  guess(group, [Account(machine, date("2027-01-07"))], defined).title()
+  guess([group], [Account(machine, date("2027-01-07"))], defined)[0].title()
 }
 
 test "a group's differences suggest its history" {
@@ -129,7 +129,7 @@ test "most of a group's machines have to agree on what its version is" {
 
   members = List.filled_by(accounts.size, machine => Member { machine, shares: extras })
   defined = Policy { catalog: Catalog.new(), suites: [], builds: Map() }
-  expect guess(Group { differences: extras, members }, accounts, defined).title() == title
+  expect guess([Group { differences: extras, members }], accounts, defined)[0].title() == title
 }
 
 test "an unrecognized name isn't taken for an old version" {
@@ -162,7 +162,7 @@ fn finance_headings(finance: Build, machines: [Machine]) -> List<Text> {
 
   groups = found.groups.filter(each => each.differences.has(helpers.difference("+Finance-0")))
   expect groups.sum(group => group.members.size) == machines.size
-  Set.of(groups.map(group => guess(group, found.accounts, defined).title())).keys()
+  Set.of(guess(groups, found.accounts, defined).map(each => each.title())).keys()
 }
 
 test "a heading says whether machines with another build kept their own" (seed: u64) {
@@ -203,7 +203,8 @@ fn Company.headings(self) -> List<(Group, Text)> {
 
   found =
     Survey(Fleet { machines: @machines, skipped: [], unrecognized: Map() }, date("2027-01-07"), 3)
-  found.groups.map(group => (group, guess(group, found.accounts, defined).title()))
+  histories = guess(found.groups, found.accounts, defined)
+  List.filled_by(histories.size, at => (found.groups[at], histories[at].title()))
 }
 
 // The builds overlap. Machines of a few roles were all given the first, and then each gained or
@@ -262,6 +263,21 @@ test "machines with exactly one build aren't said to have a build with a product
       else continue
     expect company.builds[0].products.has_all(named.products)
   }
+}
+
+test "a build that has none of a group's extras is named, if it accounts for as much and fits better" {
+  builds = [("Sales", "Word, CRM, Tax, SAP"), ("Audit", "Word, SAP, Excel"), ("Kiosk", "Word")].map(
+    ((role, names)) => Build { role, products: Frozen.of(products(names)) }
+  )
+  machine = Machine {
+    name: "",
+    role: "Sales",
+    build: builds[0].products,
+    installed: products("Word, Excel"),
+  }
+
+  expect Company { builds, machines: List.filled(3, machine) }.headings().map(each => each.1)
+    == ["the Kiosk build in place of their own"]
 }
 
 // A plain model of the headings of drawn companies, which have no exceptions.

@@ -13,7 +13,7 @@ import ./wording { difference_lines, name_lines, software_lines }
 pub fn whole_fleet(found: Survey, defined: Policy) -> Text {
   known = defined.suites
   unusual = found.unusual()
-  titles = found.groups.map(group => history.guess(group, found.accounts, defined).title())
+  titles = history.guess(found.groups, found.accounts, defined).map(each => each.title())
   var paragraphs: List<List<Text>> = [summary(found, unusual.size), overview(found.groups, titles)]
   for at, group in found.groups {
     paragraphs.push(section("Group {at + 1}: {titles[at]}", group_lines(group, found, known)))

@@ -14,6 +14,10 @@ pub data Difference { change: Change, software: Software }
 pub fn missing(software: Software) -> Difference { Difference { change: :missing, software } }
 pub fn extra(software: Software) -> Difference { Difference { change: :extra, software } }
 
+pub fn with_change(differences: [Difference], change: Change) -> List<Software> {
+  differences.filter(each => each.change == change).map(each => each.software)
+}
+
 // Sorts by name, so that a product's old and new versions end up side by side.
 pub fn in_order(differences: [Difference]) -> List<Difference> {
   differences.sorted_by(difference => (difference.software, Int(difference.change)))

@@ -44,7 +44,7 @@ fn item_line(item: Software, known: [Suite]) -> Text {
 
 pub fn difference_lines(differences: [Difference], known: [Suite]) -> List<Text> {
   Change.all.flat_map(change => {
-    items = differences.filter(each => each.change == change).map(each => each.software)
+    items = software.with_change(differences, change)
     software_lines(Set.of(items), known).map(line => "{change.name.pad_end(7)}  {line}")
   })
 }
