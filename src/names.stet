@@ -27,13 +27,18 @@ fn without_trademarks(name: Str) -> Text {
   for char in name.chars {
     if follows_sign and can_begin_word(char) { kept.push(' ') }
     kept.push_char(char)
-
-    ended = trademarks.first_where(sign => kept.last_bytes(sign.size).equals_no_case_ascii(sign))
-    follows_sign = ended is not none
-    if ended is some(sign) { kept.truncate(kept.size - sign.size) }
+    follows_sign = char is ')' | '®' | '™' and drop_final_sign(edit kept)
   }
 
   kept
+}
+
+// Returns false if the text doesn't end with a trademark sign.
+fn drop_final_sign(edit text: Text) -> Bool {
+  sign = trademarks.first_where(each => text.last_bytes(each.size).equals_no_case_ascii(each))
+    else return false
+  text.truncate(text.size - sign.size)
+  true
 }
 
 fn can_begin_word(char: Char) -> Bool {
