@@ -1,11 +1,7 @@
 # Notes
 
 ## Open questions
-- Should a name that dropped groups leave on 25 machines be a group, or make them all unusual? Say
-  that 27 machines have mimikatz, in three groups of nine, each with another unrecognized name. Rule 19
-  drops all three, and the ticket that added it makes what they held unexplained, but rule 13 forbids
-  that. Rule 13 is kept: mimikatz becomes one group of 27, and the machines are unusual for their other
-  names. A machine that has nothing else unexplained then isn't unusual, even if it was before.
+None.
 
 ## Rules that must always hold
 1. A machine's approved build, with its group differences and its individual differences, gives

@@ -105,6 +105,8 @@ is dropped if it has fewer than ten machines, counting those under "Also", and i
 unrecognized names. One cataloged product keeps a group, however small. What a dropped group held is
 individual and unexplained, and the other groups stay as they are. No option changes this. But if
 dropping groups leaves a name unexplained on 25 machines, it becomes a group of its own, as in 3 above.
+That has a cost: a machine with only that name isn't unusual, even if the name is mimikatz. So staff
+should also read "Unrecognized products".
 
 **Expired exceptions.** A group is headed "exceptions that have expired" if, on more than half of its
 machines, every difference in that group has an expired exception. A difference under "but not" needs
@@ -173,18 +175,20 @@ are in which group.
 Only tested:
 - Reading the files, and finding today's date. That includes giving each machine its build, inventory
   and exceptions, telling that it can't be compared, and turning a row's suite into its components.
-- Splitting a name into words and tags, and telling whether it fits a catalog row's words and version,
-  or a routine row's words and tags.
+- Reading a name's trademark signs, splitting it into words and tags, and telling whether it fits a
+  catalog row's words and version, or a routine row's words and tags.
 - Reusing what a name was found to mean for the inventory's other rows with that name and version.
 - Choosing the groups, ordering them and guessing their histories, and that the order of rows doesn't
   change them.
-- Printing the report, `--machine` and the JSON.
+- Printing the report, `--machine` and the JSON, and which names "Unrecognized products" leaves out.
 
 Tests write generated fleets as CSV, and rebuild each inventory from the plain report, from
 `--machine` and from the JSON. They check the exceptions, unrecognized names and machines that weren't
 compared in all three, and the report's counts. With drawn routine rows, they check the report and the
 JSON, and compare the report with that of the same fleet without its routine software. Another test
-finds five planted histories among 20,000 noisy machines.
+finds five planted histories among 20,000 noisy machines. Headings are compared with a plain model on
+drawn fleets with overlapping builds, and trademark signs are tried at any place in drawn names. A
+script checks that the report and the JSON take about as long with 2,000 roles as with 20.
 
 By hand, 100,000 machines with ten million inventory rows took about 4 seconds and 1.3 GB. It's slower
 when machines have many differences: with 100 unrecognized names on each, it took about 75 seconds

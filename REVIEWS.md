@@ -1,5 +1,8 @@
 # Reviews
 
+The four bugs below have since been fixed, and so has the name that was hidden on a machine with no
+role. The owner has settled that the other points stand as built.
+
 ## 2027-01-08, second review, of commit 02208c0
 Three bugs: one in matching names, and two in groups' headings. None loses a difference. The first
 review is below. The code hasn't changed since, so its bug of speed is still open.
