@@ -5,38 +5,32 @@ None.
 
 ## Rules that must always hold
 1. A machine's approved build, with its group differences and its individual differences, gives
-   exactly its normalized inventory.
-2. No difference is made up, and none is counted twice.
-3. An expired exception excuses nothing. Nor does one that hasn't begun, or that's for something else.
-4. An unrecognized product is always shown under its original name, and is never taken for a
-   similar approved one.
-5. A suite is only reported when all of its components are. In a build or an inventory it then always
+   exactly its normalized inventory, routine software included. No difference is made up, and none is
+   counted twice.
+2. An expired exception excuses nothing. Nor does one that hasn't begun, or that's for something else.
+3. An unrecognized product, routine or not, is always shown under its original name, and is never taken
+   for a similar approved one. "Unrecognized products" leaves out a name only if, on every machine that
+   has it, a routine row in force for that machine fits it.
+4. A suite is only reported when all of its components are. In a build or an inventory it then always
    is, unless it lies within a larger suite that's reported.
-6. The same data gives the same groups, in whatever order its rows come.
-7. A name is only taken for a product if it has every tag of one of that product's rows, and no row
-   that fits has those tags and more.
-8. Adding to a recognized name a tag that no catalog row has never changes its product.
-9. The order of the catalog's rows never changes what a name means.
-10. Every machine is either compared, on the report's day, or listed as not compared.
-11. No excused or routine difference is in a group, and every machine with a difference that isn't
-    excused, routine or in a group is listed as unusual.
-12. No group is called behind or ahead because a year was compared with a version that isn't one.
-13. No difference is left unexplained on 25 or more machines, unless they're fewer than
-    `--min-machines`.
-14. A group that's made for rule 13 takes no machine or difference from any other group.
-15. Software is routine only where a row in force for that machine's role fits it. Nothing missing is
-    ever routine, and no `name` row covers a recognized product.
-16. The groups' machines and differences, and the unusual machines, are just what they'd be if the
-    routine software weren't installed.
-17. Routine software is set aside, and never lost: rules 1 and 4 hold for it too.
-18. With `--strict`, routine.csv isn't read, and every answer is what it is without that file.
-19. No group of fewer than ten machines is made of unrecognized names alone.
-20. Dropping such a group changes no other group's machines, differences or heading, nor their order.
-21. A trademark sign that isn't directly before a letter, a digit, `#` or `*` never changes what a
-    name means.
-22. "Unrecognized products" leaves out a name only if, on every machine that has it, a routine row in
-    force for that machine fits it.
-23. If a group's machines all have exactly the same build installed, its heading names no build with
+5. The order of the rows never changes what a name means, or which groups the same data gives.
+6. A name is only taken for a product if it has every tag of one of that product's rows, and no row
+   that fits has those tags and more. Adding a tag that no catalog row has never changes that product.
+7. A trademark sign that isn't directly before a letter, a digit, `#` or `*` never changes what a
+   name means.
+8. Every machine is either compared, on the report's day, or listed as not compared.
+9. No excused or routine difference is in a group, and every machine with a difference that isn't
+   excused, routine or in a group is listed as unusual.
+10. No group of fewer than ten machines is made of unrecognized names alone, and no difference is left
+    unexplained on 25 or more machines, unless they're fewer than `--min-machines`. Dropping a group
+    for the first reason, or making one for the second, changes no other group's machines, differences
+    or heading, nor their order.
+11. Software is routine only where a row in force for that machine's role fits it. Nothing missing is
+    ever routine, and no `name` row covers a recognized product. The groups' machines and differences,
+    and the unusual machines, are just what they'd be if the routine software weren't installed.
+12. With `--strict`, routine.csv isn't read, and every answer is what it is without that file.
+13. No group is called behind or ahead because a year was compared with a version that isn't one.
+14. If a group's machines all have exactly the same build installed, its heading names no build with
     a product that they lack.
 
 ## Other rules
@@ -80,6 +74,9 @@ None.
   products that their own build has and it doesn't, and "on top of their own" if most have as much.
 - When machines from several departments get one build, what they gained is one group, and what each
   department lost may be another, headed "approved software that was removed or never arrived".
-- A group that rule 13 makes after others were dropped is ordered like any other, and comes last in a
+- A group that rule 10 makes after others were dropped is ordered like any other, and comes last in a
   tie. It stays apart from an earlier group of the same name, so that name can have two.
 - Without --on, the day is today in the local time zone.
+- For the heading "exceptions that have expired", a machine under "Also" needs no expired exception for
+  a difference under "but not".
+- A heading may name a build that has none of the group's extras.
