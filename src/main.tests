@@ -22,6 +22,9 @@ const files: List<(Text, Text)> = [
   ),
 ]
 
+// Runs the scene on a machine that has the command. Only this file can name main.
+pub fn with_command(scene: fn()) { scenarios.run(main, autostart: false, scene) }
+
 fn with_tool(scene: fn()) {
   scenarios.run(main, autostart: false, () => {
     for (name, text) in files { write_file("in/{name}.csv", text) }
@@ -160,153 +163,6 @@ fn report_on(catalog: [Str], installed: [Str]) -> CommandResult {
   write_file("in/machines.csv", machines)
   write_file("in/inventory.csv", inventory)
   run_command("in --on 2027-01-07")
-}
-
-test "a second tag doesn't pass a 32-bit product off as the approved one" with scenarios {
-  catalog = ["Firefox,Mozilla Firefox,", "Firefox 32-bit,Mozilla Firefox (x86),"]
-  installed = ["Mozilla Firefox (x86 en-US),", "Mozilla Firefox (x64 en-US),"]
-  expected = """
-    Workstations against their builds on 2027-01-07
-      2 machines: 1 as approved, 0 explained by groups, 1 unusual
-      2 differences: 0 in groups, 0 excused, 2 unexplained
-
-    Unusual machines
-      WS-1 (Sales)
-        missing  Firefox
-        extra    Firefox 32-bit
-
-    """
-  with_tool(() => {
-    expect report_on(catalog, installed) == CommandResult { stdout: expected }
-  })
-}
-
-test "further tags don't hide an approved product" with scenarios {
-  catalog = ["Firefox,Mozilla Firefox (x64),"]
-  installed = ["Mozilla Firefox (x64 en-US),", "Mozilla Firefox - de-DE (x64),"]
-  expected = """
-    Workstations against their builds on 2027-01-07
-      2 machines: 2 as approved, 0 explained by groups, 0 unusual
-      0 differences: 0 in groups, 0 excused, 0 unexplained
-
-    """
-  with_tool(() => {
-    expect report_on(catalog, installed) == CommandResult { stdout: expected }
-  })
-}
-
-test "tags aren't synonyms" with scenarios {
-  catalog = ["Notepad++,Notepad++ (x64),"]
-  installed = ["Notepad++ (64-bit x64),", "Notepad++ (64-bit),"]
-  expected = """
-    Workstations against their builds on 2027-01-07
-      2 machines: 1 as approved, 0 explained by groups, 1 unusual
-      2 differences: 0 in groups, 0 excused, 2 unexplained
-
-    Unusual machines
-      WS-2 (Sales)
-        missing  Notepad++
-        extra    "Notepad++ (64-bit)" (unrecognized)
-
-    Unrecognized products
-      "Notepad++ (64-bit)" on 1 machine
-
-    """
-  with_tool(() => {
-    expect report_on(catalog, installed) == CommandResult { stdout: expected }
-  })
-}
-
-test "a name that ties between products is shown as unrecognized" with scenarios {
-  catalog = [
-    "Firefox,Mozilla Firefox,",
-    "Firefox 32-bit,Mozilla Firefox (x86),",
-    "German Firefox,Mozilla Firefox (de-DE),",
-  ]
-  installed = ["Mozilla Firefox (x86 de-DE),", "Mozilla Firefox (x64 de-DE),"]
-  expected = """
-    Workstations against their builds on 2027-01-07
-      2 machines: 0 as approved, 0 explained by groups, 2 unusual
-      4 differences: 0 in groups, 0 excused, 4 unexplained
-
-    Unusual machines
-      WS-1 (Sales)
-        missing  Firefox
-        extra    "Mozilla Firefox (x86 de-DE)" (unrecognized)
-      WS-2 (Sales)
-        missing  Firefox
-        extra    German Firefox
-
-    Unrecognized products
-      "Mozilla Firefox (x86 de-DE)" on 1 machine
-
-    """
-  with_tool(() => {
-    expect report_on(catalog, installed) == CommandResult { stdout: expected }
-  })
-}
-
-test "the row with more tags wins, wherever they stand in the name" with scenarios {
-  catalog = ["Firefox,Mozilla Firefox # (x64),", "German Firefox,Mozilla Firefox # (x64 de-DE),"]
-  installed = [
-    "Mozilla Firefox (de-DE) 128.0 (64-bit x64),",
-    "Mozilla Firefox x64 128.0 (x64 en-US),",
-  ]
-  expected = """
-    Workstations against their builds on 2027-01-07
-      2 machines: 1 as approved, 0 explained by groups, 1 unusual
-      2 differences: 0 in groups, 0 excused, 2 unexplained
-
-    Unusual machines
-      WS-1 (Sales)
-        missing  Firefox
-        extra    German Firefox
-
-    """
-  with_tool(() => {
-    expect report_on(catalog, installed) == CommandResult { stdout: expected }
-  })
-}
-
-test "a row with more tags only wins if its version fits" with scenarios {
-  catalog = ["Firefox,Mozilla Firefox,", "Old Firefox,Mozilla Firefox (x86),115"]
-  installed = ["Mozilla Firefox (x86 en-US),115.3", "Mozilla Firefox (x86 en-US),128.0"]
-  expected = """
-    Workstations against their builds on 2027-01-07
-      2 machines: 1 as approved, 0 explained by groups, 1 unusual
-      2 differences: 0 in groups, 0 excused, 2 unexplained
-
-    Unusual machines
-      WS-1 (Sales)
-        missing  Firefox
-        extra    Old Firefox
-
-    """
-  with_tool(() => {
-    expect report_on(catalog, installed) == CommandResult { stdout: expected }
-  })
-}
-
-test "two products can't have the same tags in another order" with scenarios {
-  catalog = ["Firefox,Mozilla Firefox (x64 en-US),", "Other,Mozilla Firefox (en-US x64),"]
-  installed = ["Mozilla Firefox (x64 en-US),"]
-  clash = `"Mozilla Firefox (en-US x64)" could mean either "Other" or "Firefox"`
-  with_tool(() => {
-    expect report_on(catalog, installed) == refusal("catalog.csv, line 3: {clash}")
-  })
-}
-
-test "a name with a line break can't forge a line, and the JSON has it as it is" with scenarios {
-  name = "Word\n  extra    Zoom\u{200b}"
-  shown = `"Word<U+000A>  extra    Zoom<U+200B>"`
-  with_tool(() => {
-    printed = report_on(["Word,Word,"], ["\"{name}\","]).stdout
-    expect printed.contains("{shown} (unrecognized)") and printed.contains("{shown} on 1 machine")
-    expect run_command("in --machine WS-1").stdout.count("{shown} (unrecognized)") == 2
-
-    document = json.parse(run_command("in --json").stdout)
-    expect document.at("unrecognized").item(0).at("name").text() == name
-  })
 }
 
 test "the order of a role's spellings doesn't choose a group's history" with scenarios {
@@ -1342,91 +1198,6 @@ test "a name that dropped groups leave on 25 machines is a group of its own" wit
       (60, ""),
     ])
     expect run_command("in --on 2027-01-07").stdout.starts_with(expected)
-  })
-}
-
-test "a trademark sign before punctuation doesn't hide an approved product" with scenarios {
-  expected = """
-    Workstations against their builds on 2027-01-07
-      2 machines: 1 as approved, 0 explained by groups, 1 unusual
-      2 differences: 0 in groups, 0 excused, 2 unexplained
-
-    Unusual machines
-      WS-2 (Sales)
-        missing  Notepad
-        extra    "Notepad®++" (unrecognized)
-
-    Unrecognized products
-      "Notepad®++" on 1 machine
-
-    """
-  with_tool(() => {
-    write_rows("catalog", [
-      "product,name,version",
-      "Graphics,Intel-Grafiktreiber,",
-      "Minecraft,Minecraft: Education Edition,",
-      "SAS,SAS®/STAT,",
-      "Java 8,Java 8,",
-      "Notepad,Notepad,",
-    ])
-    write_rows("builds", [
-      "role,product", "Sales,Graphics", "Sales,Minecraft", "Sales,SAS", "Sales,Java 8",
-      "Sales,Notepad",
-    ])
-    write_rows("machines", ["machine,role", "WS-1,Sales", "WS-2,Sales"])
-    write_rows("inventory", [
-      "machine,name",
-      "WS-1,Intel®-Grafiktreiber",
-      "WS-1,Minecraft™: Education Edition",
-      "WS-1,SAS/STAT",
-      "WS-1,Java(TM)8",
-      "WS-1,Notepad®",
-      "WS-2,INTEL(R)-Grafiktreiber (x64)",
-      "WS-2,Minecraft(TM): Education Edition",
-      "WS-2,SAS(R)/STAT",
-      "WS-2,Java™ 8",
-      "WS-2,Notepad®++",
-    ])
-    expect run_command("in --on 2027-01-07") == CommandResult { stdout: expected }
-  })
-}
-
-test "two products can't differ only by a trademark sign" with scenarios {
-  catalog = ["Chipset,Intel-Chipsatz,", "Other,Intel(R)-Chipsatz,"]
-  clash = `"Intel(R)-Chipsatz" could mean either "Other" or "Chipset"`
-  with_tool(() => {
-    expect report_on(catalog, ["Intel-Chipsatz,"]) == refusal("catalog.csv, line 3: {clash}")
-  })
-}
-
-test "trademark signs are read the same way for routine names" with scenarios {
-  expected = """
-    Workstations against their builds on 2027-01-07
-      1 machine: 1 as approved, 0 explained by groups, 0 unusual
-      2 differences: 0 in groups, 0 excused, 2 routine, 0 unexplained
-
-    Routine software
-      Drivers on 1 machine
-        "Intel®-Chipsatz Software" (unrecognized) on 1 machine
-        "Realtek Audio Driver" (unrecognized) on 1 machine
-
-    """
-  with_tool(() => {
-    write_rows("catalog", ["product,name,version", "Chrome,Chrome,"])
-    write_rows("builds", ["role,product", "Sales,Chrome"])
-    write_rows("machines", ["machine,role", "WS-1,Sales"])
-    write_rows("inventory", [
-      "machine,name",
-      "WS-1,Chrome",
-      "WS-1,Intel®-Chipsatz Software",
-      "WS-1,Realtek Audio Driver",
-    ])
-    write_rows("routine", [
-      "kind,role,product,name,until",
-      "Drivers,,,Intel-Chipsatz *,",
-      "Drivers,,,Realtek(R)* Driver,",
-    ])
-    expect run_command("in --on 2027-01-07") == CommandResult { stdout: expected }
   })
 }
 
