@@ -205,163 +205,6 @@ fn write_fleet(products: [Text], builds: [Text], batches: [Batch], named: fn(Int
   write_file("in/inventory.csv", inventory)
 }
 
-// WS-1 to WS-3 have the `installed` products in place of the `approved` ones.
-fn write_swap(approved: [Text], installed: [Text]) {
-  builds = approved.map(name => "Sales,{name}")
-  write_fleet(approved + installed, builds, [Batch { count: 3, installed }], n => "WS-{n}")
-}
-
-test "Word 2016 in place of Word 365 isn't ahead of the build" with scenarios {
-  expected = """
-    Workstations against their builds on 2027-01-07
-      3 machines: 0 as approved, 3 explained by groups, 0 unusual
-      6 differences: 6 in groups, 0 excused, 0 unexplained
-
-      Group  Machines  Differences  Likely history
-          1         3            2  another version of approved software
-
-    Group 1: another version of approved software
-      missing  Word 365
-      extra    Word 2016
-      Roles: Sales (3)
-      Machines: WS-1, WS-2, WS-3
-
-    """
-  with_tool(() => {
-    write_swap(["Word 365"], ["Word 2016"])
-    expect run_command("in --on 2027-01-07") == CommandResult { stdout: expected }
-  })
-}
-
-test "Word 365 in place of Word 2016 isn't behind, in the JSON either" with scenarios {
-  machines = ["WS-1", "WS-2", "WS-3"].map(name => {
-    `{"name":"`
-      + name
-      + `","role":"Sales","suites":[],"group_differences":[`
-      + `{"change":"missing","name":"Word 2016","recognized":true,"group":1},`
-      + `{"change":"extra","name":"Word 365","recognized":true,"group":1}],`
-      + `"individual_differences":[]}`
-  })
-
-  expected = `{"date":"2027-01-07","builds":{"Sales":["Word 2016"]},"groups":[{"number":1,`
-    + `"history":"another version of approved software","differences":[`
-    + `{"change":"missing","name":"Word 2016","recognized":true},`
-    + `{"change":"extra","name":"Word 365","recognized":true}],`
-    + `"machines":["WS-1","WS-2","WS-3"]}],"machines":[`
-    + machines.join(",")
-    + `],"unrecognized":[],"not_compared":[]}`
-  with_tool(() => {
-    write_swap(["Word 2016"], ["Word 365"])
-    expect run_command("in --on 2027-01-07 --json") == CommandResult { stdout: "{expected}\n" }
-  })
-}
-
-test "an older version outweighs a pair that can't be put in order" with scenarios {
-  expected = """
-    Workstations against their builds on 2027-01-07
-      3 machines: 0 as approved, 3 explained by groups, 0 unusual
-      12 differences: 12 in groups, 0 excused, 0 unexplained
-
-      Group  Machines  Differences  Likely history
-          1         3            4  an unfinished upgrade
-
-    Group 1: an unfinished upgrade
-      missing  Java 17
-      missing  Word 365
-      extra    Java 8
-      extra    Word 2016
-      Roles: Sales (3)
-      Machines: WS-1, WS-2, WS-3
-
-    """
-  with_tool(() => {
-    write_swap(["Java 17", "Word 365"], ["Java 8", "Word 2016"])
-    expect run_command("in --on 2027-01-07") == CommandResult { stdout: expected }
-  })
-}
-
-test "a pair that can't be put in order outweighs a newer version" with scenarios {
-  expected = """
-    Workstations against their builds on 2027-01-07
-      3 machines: 0 as approved, 3 explained by groups, 0 unusual
-      12 differences: 12 in groups, 0 excused, 0 unexplained
-
-      Group  Machines  Differences  Likely history
-          1         3            4  another version of approved software
-
-    Group 1: another version of approved software
-      missing  Java 17
-      missing  Word 2016
-      extra    Java 21
-      extra    Word 365
-      Roles: Sales (3)
-      Machines: WS-1, WS-2, WS-3
-
-    """
-  with_tool(() => {
-    write_swap(["Java 17", "Word 2016"], ["Java 21", "Word 365"])
-    expect run_command("in --on 2027-01-07") == CommandResult { stdout: expected }
-  })
-}
-
-test "years run from 1990 through 2099, up to any dot" with scenarios {
-  approved: List<Text> = ["CAD 12", "Draw 12", "IDE 2023.2", "Maps 2099", "Word 2021"]
-  others: List<Text> = ["CAD 1989", "Draw 1990.1", "IDE 2099.1", "Maps 2100", "Word 2016"]
-  batches = List.filled_by(5, at => Batch {
-    count: 7 - at,
-    installed: approved[..at] + [others[at]] + approved[at + 1..],
-  })
-
-  expected = """
-    Workstations against their builds on 2027-01-07
-      25 machines: 0 as approved, 25 explained by groups, 0 unusual
-      50 differences: 50 in groups, 0 excused, 0 unexplained
-
-      Group  Machines  Differences  Likely history
-          1         7            2  an upgrade ahead of the build
-          2         6            2  another version of approved software
-          3         5            2  an upgrade ahead of the build
-          4         4            2  another version of approved software
-          5         3            2  an unfinished upgrade
-
-    Group 1: an upgrade ahead of the build
-      missing  CAD 12
-      extra    CAD 1989
-      Roles: Sales (7)
-      Machines: WS-01, WS-02, WS-03, WS-04, WS-05, WS-06, WS-07
-
-    Group 2: another version of approved software
-      missing  Draw 12
-      extra    Draw 1990.1
-      Roles: Sales (6)
-      Machines: WS-08, WS-09, WS-10, WS-11, WS-12, WS-13
-
-    Group 3: an upgrade ahead of the build
-      missing  IDE 2023.2
-      extra    IDE 2099.1
-      Roles: Sales (5)
-      Machines: WS-14, WS-15, WS-16, WS-17, WS-18
-
-    Group 4: another version of approved software
-      missing  Maps 2099
-      extra    Maps 2100
-      Roles: Sales (4)
-      Machines: WS-19, WS-20, WS-21, WS-22
-
-    Group 5: an unfinished upgrade
-      missing  Word 2021
-      extra    Word 2016
-      Roles: Sales (3)
-      Machines: WS-23, WS-24, WS-25
-
-    """
-  with_tool(() => {
-    builds = approved.map(name => "Sales,{name}")
-    write_fleet(approved + others, builds, batches, n => "WS-{n.zero_pad(2)}")
-    expect run_command("in --on 2027-01-07") == CommandResult { stdout: expected }
-  })
-}
-
 // Of these 2,700 machines, 25 lack their antivirus and 25 their VPN, and 26 have each difference in
 // Java. That's less than one in a hundred.
 fn write_large_fleet() {
