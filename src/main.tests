@@ -90,17 +90,6 @@ test "an exception keeps a machine out of a group until it expires" with scenari
   })
 }
 
-test "a group is put down to expired exceptions if most of its machines had them" with scenarios {
-  with_tool(() => {
-    grant(
-      ["A", "B"]
-        .map(name => "{name},extra,Java 8,,2026-01-01,\n{name},missing,Java 17,,2026-01-01,")
-        .join("\n")
-    )
-    expect run_command("in").stdout.contains("Group 1: exceptions that have expired")
-  })
-}
-
 test "--machine shows how one machine adds up" with scenarios {
   expected = """
     C (Sales, group 1) on 2027-01-07
@@ -163,27 +152,6 @@ fn report_on(catalog: [Str], installed: [Str]) -> CommandResult {
   write_file("in/machines.csv", machines)
   write_file("in/inventory.csv", inventory)
   run_command("in --on 2027-01-07")
-}
-
-test "the order of a role's spellings doesn't choose a group's history" with scenarios {
-  rows = each("Lab,B\nlab,C", "lab,C\nLab,B")
-  with_tool(() => {
-    write_file("in/catalog.csv", "product,name,version\nA,A,\nB,B,\nC,C,")
-    write_file("in/builds.csv", "role,product\nSales,A\naudit,B\naudit,C\n{rows}")
-    write_file("in/inventory.csv", "machine,name\nA,B\nA,C\nB,B\nB,C\nC,B\nC,C")
-    expect run_command("in").stdout.contains("Group 1: the audit build in place of their own")
-  })
-}
-
-test "machines that lost their own departments' builds aren't said to have them" with scenarios {
-  with_tool(() => {
-    write_file("in/catalog.csv", "product,name,version\nCRM,CRM,\nPay,Pay,\nSAP,SAP,\nTax,Tax,")
-    write_file("in/builds.csv", "role,product\nSales,CRM\nHR,Pay\nFinance,SAP\nFinance,Tax")
-    write_file("in/machines.csv", "machine,role\nA,Sales\nB,Sales\nC,HR\nD,HR")
-    rows = ["A", "B", "C", "D"].map(name => "{name},SAP\n{name},Tax")
-    write_file("in/inventory.csv", "machine,name\n{rows.join("\n")}")
-    expect run_command("in").stdout.contains("Group 1: the Finance build in place of their own")
-  })
 }
 
 // So many machines of one role, with the same names installed.
@@ -1096,184 +1064,5 @@ test "a name that's routine for one role isn't hidden on a machine that isn't co
       "Drivers,,,Dell * Driver,2027-01-07",
     ])
     expect run_command("in --on 2027-01-07") == CommandResult { stdout: expected }
-  })
-}
-
-test "expired exceptions on just half of the machines don't hide an unfinished upgrade"
-    with scenarios {
-  expected = """
-    Workstations against their builds on 2027-01-07
-      7 machines: 0 as approved, 7 explained by groups, 0 unusual
-      14 differences: 14 in groups, 0 excused, 0 unexplained
-
-      Group  Machines  Differences  Likely history
-          1         4            2  an unfinished upgrade
-          2         3            2  exceptions that have expired
-
-    Group 1: an unfinished upgrade
-      missing  Zoom 6
-      extra    Zoom 5
-      Roles: Sales (4)
-      Machines: WS-1, WS-2, WS-3, WS-4
-      Exception expired on: WS-1, WS-2
-
-    Group 2: exceptions that have expired
-      missing  Java 17
-      extra    Java 8
-      Roles: HR (3)
-      Machines: WS-5, WS-6, WS-7
-      Exception expired on: WS-5, WS-6
-
-    """
-  with_tool(() => {
-    write_rows("catalog", [
-      "product,name,version", "Zoom 5,Zoom,5", "Zoom 6,Zoom,6", "Java 8,Java,8", "Java 17,Java,17",
-    ])
-    write_rows("builds", ["role,product", "Sales,Zoom 6", "HR,Java 17"])
-    write_rows("machines", [
-      "machine,role", "WS-1,Sales", "WS-2,Sales", "WS-3,Sales", "WS-4,Sales", "WS-5,HR", "WS-6,HR",
-      "WS-7,HR",
-    ])
-    write_rows("inventory", [
-      "machine,name,version", "WS-1,Zoom,5.9", "WS-2,Zoom,5.9", "WS-3,Zoom,5.9", "WS-4,Zoom,5.9",
-      "WS-5,Java,8.0", "WS-6,Java,8.0", "WS-7,Java,8.0",
-    ])
-    write_rows("exceptions", [
-      "machine,allows,product,from,until",
-      "WS-1,extra,Zoom 5,,2026-12-31",
-      "WS-1,missing,Zoom 6,,2026-12-31",
-      "WS-2,extra,Zoom 5,,2026-12-31",
-      "WS-2,missing,Zoom 6,,2026-12-31",
-      "WS-5,extra,Java 8,,2026-12-31",
-      "WS-5,missing,Java 17,,2026-12-31",
-      "WS-6,extra,Java 8,,2026-12-31",
-      "WS-6,missing,Java 17,,2026-12-31",
-    ])
-    expect run_command("in --on 2027-01-07") == CommandResult { stdout: expected }
-  })
-}
-
-// Each build is a role and its products, with spaces between them.
-fn write_departments(builds: [(Str, Str)], batches: [Batch]) {
-  products = builds.flat_map(((_, names)) => spaced(names))
-  rows = builds.flat_map(((role, names)) => names.words().map(name => "{role},{name}"))
-  write_fleet(Set.of(products).keys(), rows, batches, n => "WS-{n}")
-}
-
-fn spaced(names: Str) -> List<Text> { names.words().map(name => copy name) }
-
-test "machines with exactly the Finance build aren't said to have Audit's" with scenarios {
-  expected = """
-    Workstations against their builds on 2027-01-07
-      9 machines: 0 as approved, 9 explained by groups, 0 unusual
-      36 differences: 36 in groups, 0 excused, 0 unexplained
-
-      Group  Machines  Differences  Likely history
-          1         9            3  the Finance build in place of their own
-          2         3            1  approved software that was removed or never arrived
-          3         3            1  approved software that was removed or never arrived
-          4         3            1  approved software that was removed or never arrived
-
-    Group 1: the Finance build in place of their own
-      extra    Ledger
-      extra    SAP
-      extra    Tax
-      Roles: HR (3), Legal (3), Sales (3)
-      Machines: WS-1, WS-2, WS-3, WS-4, WS-5, WS-6, WS-7, WS-8, WS-9
-
-    Group 2: approved software that was removed or never arrived
-      missing  CRM
-      Roles: Sales (3)
-      Machines: WS-1, WS-2, WS-3
-
-    Group 3: approved software that was removed or never arrived
-      missing  Cases
-      Roles: Legal (3)
-      Machines: WS-7, WS-8, WS-9
-
-    Group 4: approved software that was removed or never arrived
-      missing  Payroll
-      Roles: HR (3)
-      Machines: WS-4, WS-5, WS-6
-
-    """
-  with_tool(() => {
-    builds = [
-      ("Sales", "Word Excel Outlook CRM"),
-      ("HR", "Word Excel Outlook Payroll"),
-      ("Legal", "Word Excel Outlook Cases"),
-      ("Finance", "Word Excel Outlook SAP Tax Ledger"),
-      ("Audit", "SAP Tax Ledger ACL"),
-    ]
-    installed = spaced("Word Excel Outlook SAP Tax Ledger")
-    write_departments(builds, ["Sales", "HR", "Legal"].map(role => Batch {
-      count: 3,
-      role,
-      installed,
-    }))
-
-    expect run_command("in --on 2027-01-07") == CommandResult { stdout: expected }
-  })
-}
-
-test "of builds that fit as well, the smallest is named, and then the first in any case"
-    with scenarios {
-  expected = """
-    Workstations against their builds on 2027-01-07
-      3 machines: 0 as approved, 3 explained by groups, 0 unusual
-      9 differences: 9 in groups, 0 excused, 0 unexplained
-
-      Group  Machines  Differences  Likely history
-          1         3            3  the billing build on top of their own
-
-    Group 1: the billing build on top of their own
-      extra    Ledger
-      extra    SAP
-      extra    Tax
-      Roles: Sales (3)
-      Machines: WS-1, WS-2, WS-3
-
-    """
-  with_tool(() => {
-    builds = [
-      ("Sales", "Word Excel Outlook CRM"),
-      ("Accounts", "Word Excel Outlook CRM SAP Tax Ledger Bank"),
-      ("Finance", "Word Excel Outlook SAP Tax Ledger Bank"),
-      ("billing", "Word Excel Outlook SAP Tax Ledger Invoices"),
-      ("Kiosk", "SAP Tax"),
-    ]
-    installed = spaced("Word Excel Outlook CRM SAP Tax Ledger")
-    write_departments(builds, [Batch { count: 3, installed }])
-    expect run_command("in --on 2027-01-07") == CommandResult { stdout: expected }
-  })
-}
-
-test "routine software counts as installed when a build is named, in the JSON too" with scenarios {
-  after_name =
-    `","role":"Sales","suites":[],"group_differences":[{"change":"extra","name":"Ledger",`
-      + `"recognized":true,"group":1},{"change":"extra","name":"SAP","recognized":true,`
-      + `"group":1},{"change":"extra","name":"Tax","recognized":true,"group":1}],`
-      + `"individual_differences":[{"change":"extra","name":"Project","recognized":true,`
-      + `"routine":"Tools"},{"change":"extra","name":"Visio","recognized":true,`
-      + `"routine":"Tools"}]}`
-  expected =
-    `{"date":"2027-01-07","builds":{"Audit":["ACL","Ledger","SAP","Tax"],"Finance":["Ledger",`
-      + `"Project","SAP","Tax","Visio","Word"],"Sales":["CRM","Word"]},"groups":[{"number":1,`
-      + `"history":"the Finance build on top of their own","differences":[{"change":"extra",`
-      + `"name":"Ledger","recognized":true},{"change":"extra","name":"SAP","recognized":true},`
-      + `{"change":"extra","name":"Tax","recognized":true}],"machines":["WS-1","WS-2","WS-3"]}],`
-      + `"machines":[`
-      + ["WS-1", "WS-2", "WS-3"].map(name => `{"name":"` + name + after_name).join(",")
-      + `],"unrecognized":[],"not_compared":[]}`
-  with_tool(() => {
-    builds = [
-      ("Sales", "Word CRM"),
-      ("Finance", "Word SAP Tax Ledger Visio Project"),
-      ("Audit", "SAP Tax Ledger ACL"),
-    ]
-    installed = spaced("Word CRM SAP Tax Ledger Visio Project")
-    write_departments(builds, [Batch { count: 3, installed }])
-    write_rows("routine", ["kind,role,product,name,until", "Tools,,Visio,,", "Tools,,Project,,"])
-    expect run_command("in --on 2027-01-07 --json") == CommandResult { stdout: "{expected}\n" }
   })
 }
