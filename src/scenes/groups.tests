@@ -480,3 +480,50 @@ test "a name that dropped groups leave on 25 machines is a group of its own" {
     expect run_command("in --on 2027-01-07").stdout.starts_with(expected)
   })
 }
+
+test "a machine with only a name that's left on 25 machines isn't unusual" {
+  folder = Folder {
+    catalog: own_names(["Chrome"]),
+    builds: [("Sales", ["Chrome"])],
+    machines: [
+      Batch(series("WS-01", "WS-08"), "Sales", ["Chrome", "mimikatz", "KMSpico"]),
+      Batch(series("WS-09", "WS-16"), "Sales", ["Chrome", "mimikatz", "Nmap"]),
+      Batch(series("WS-17", "WS-24"), "Sales", ["Chrome", "mimikatz", "Steam"]),
+      Batch(["WS-25"], "Sales", ["Chrome", "mimikatz"]),
+      Batch(series("WS-26", "WS-85"), "Sales", ["Chrome"]),
+    ],
+  }
+
+  unusual = List.filled_by(24, at => {
+    name = ["KMSpico", "Nmap", "Steam"][at / 8]
+    "  WS-{(at + 1).zero_pad(2)} (Sales, group 1)\n    extra    \"{name}\" (unrecognized)"
+  })
+
+  expected = """
+    Workstations against their builds on 2027-01-07
+      85 machines: 60 as approved, 1 explained by groups, 24 unusual
+      49 differences: 25 in groups, 0 excused, 24 unexplained
+
+      Group  Machines  Differences  Likely history
+          1        25            1  software added outside the build
+
+    Group 1: software added outside the build
+      extra    "mimikatz" (unrecognized)
+      Roles: Sales (25)
+      Machines: WS-01, WS-02, WS-03, WS-04, WS-05, WS-06, WS-07, WS-08, WS-09, WS-10, WS-11, WS-12, WS-13,
+          WS-14, WS-15, WS-16, WS-17, WS-18, WS-19, WS-20, WS-21, WS-22, WS-23, WS-24, WS-25
+
+    Unusual machines
+    {unusual.join("\n")}
+
+    Unrecognized products
+      "mimikatz" on 25 machines
+      "KMSpico" on 8 machines
+      "Nmap" on 8 machines
+      "Steam" on 8 machines
+
+    """
+  with_folder(folder, () => {
+    expect run_command("in --on 2027-01-07") == CommandResult { stdout: expected }
+  })
+}

@@ -346,6 +346,39 @@ test "routine software counts as installed when a build is named, in the JSON to
   })
 }
 
+test "a heading may name a build that has none of the group's extras" {
+  folder = Folder {
+    catalog: own_names(["Word", "Excel", "CRM", "SAP", "Tax"]),
+    builds: [
+      ("Sales", ["Word", "CRM", "SAP", "Tax"]),
+      ("Audit", ["Word", "SAP", "Excel"]),
+      ("Kiosk", ["Word"]),
+    ],
+    machines: [Batch(series("WS-1", "WS-3"), "Sales", ["Word", "Excel"])],
+  }
+
+  expected = """
+    Workstations against their builds on 2027-01-07
+      3 machines: 0 as approved, 3 explained by groups, 0 unusual
+      12 differences: 12 in groups, 0 excused, 0 unexplained
+
+      Group  Machines  Differences  Likely history
+          1         3            4  the Kiosk build in place of their own
+
+    Group 1: the Kiosk build in place of their own
+      missing  CRM
+      missing  SAP
+      missing  Tax
+      extra    Excel
+      Roles: Sales (3)
+      Machines: WS-1, WS-2, WS-3
+
+    """
+  with_folder(folder, () => {
+    expect run_command("in --on 2027-01-07") == CommandResult { stdout: expected }
+  })
+}
+
 // Expired exceptions
 
 test "a group is put down to expired exceptions if most of its machines had them" {
@@ -408,6 +441,61 @@ test "expired exceptions on just half of the machines don't hide an unfinished u
       Roles: HR (3)
       Machines: WS-5, WS-6, WS-7
       Exception expired on: WS-5, WS-6
+
+    """
+  with_folder(folder, () => {
+    expect run_command("in --on 2027-01-07") == CommandResult { stdout: expected }
+  })
+}
+
+// The other headings
+
+test "a mixed build, an unknown cause and an incomplete suite have headings of their own" {
+  folder = Folder {
+    catalog: own_names([
+      "Word", "Excel", "Access", "Falcon", "McAfee", "CRM", "Quotes", "SAP", "Tax",
+    ]),
+    suites: [("Office", ["Word", "Excel", "Access"])],
+    builds: [
+      ("Legal", ["Office"]),
+      ("HR", ["Falcon"]),
+      ("Sales", ["CRM", "Quotes"]),
+      ("Finance", ["SAP", "Tax"]),
+    ],
+    machines: [
+      Batch(series("L-1", "L-5"), "Legal", ["Word", "Excel"]),
+      Batch(series("H-1", "H-4"), "HR", ["McAfee"]),
+      Batch(series("S-1", "S-3"), "Sales", ["CRM", "SAP", "Tax"]),
+    ],
+  }
+
+  expected = """
+    Workstations against their builds on 2027-01-07
+      12 machines: 0 as approved, 12 explained by groups, 0 unusual
+      22 differences: 22 in groups, 0 excused, 0 unexplained
+
+      Group  Machines  Differences  Likely history
+          1         3            3  the Finance build, and some of their own
+          2         4            2  cause unknown
+          3         5            1  an incomplete Office
+
+    Group 1: the Finance build, and some of their own
+      missing  Quotes
+      extra    SAP
+      extra    Tax
+      Roles: Sales (3)
+      Machines: S-1, S-2, S-3
+
+    Group 2: cause unknown
+      missing  Falcon
+      extra    McAfee
+      Roles: HR (4)
+      Machines: H-1, H-2, H-3, H-4
+
+    Group 3: an incomplete Office
+      missing  Access (part of Office)
+      Roles: Legal (5)
+      Machines: L-1, L-2, L-3, L-4, L-5
 
     """
   with_folder(folder, () => {

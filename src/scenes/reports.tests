@@ -2,7 +2,7 @@
 import json
 import time
 import server/scenarios { CommandResult, run_command }
-import ./folder { Batch, Folder, refusal, with_folder }
+import ./folder { Batch, Folder, own_names, refusal, with_folder }
 
 with scenarios
 
@@ -83,6 +83,56 @@ test "--machine shows how one machine adds up" {
   })
 }
 
+test "--machine shows a suite that lies within a larger one as the larger" {
+  folder = Folder {
+    catalog: own_names(["Word", "Excel", "Access"]),
+    suites: [("Standard", ["Word", "Excel"]), ("Professional", ["Word", "Excel", "Access"])],
+    builds: [("Sales", ["Standard"])],
+    machines: [Batch(["WS-1"], "Sales", ["Word", "Excel", "Access", "Word (x64)"])],
+  }
+
+  expected = """
+    WS-1 (Sales) on 2027-01-07
+
+    Approved build
+      Standard (suite of Excel, Word)
+
+    Individual differences
+      extra    Access (part of Professional)
+
+    Normalized inventory
+      Professional (suite of Access, Excel, Word)
+
+    """
+  with_folder(folder, () => {
+    expect run_command("in --on 2027-01-07 --machine ws-1") == CommandResult { stdout: expected }
+  })
+}
+
+test "a machine that isn't compared shows its unrecognized names, and no cataloged product" {
+  folder = Folder {
+    catalog: own_names(["Chrome", "Visio"]),
+    builds: [("Sales", ["Chrome"])],
+    machines: [
+      Batch(["WS-1"], "Sales", ["Chrome", "Dell Audio Driver", "Nmap"]),
+      Batch(["WS-2"], "Intern", ["Visio", "Steam", "Dell Audio Driver"]),
+    ],
+    routine: ["Drivers,,,Dell * Driver,"],
+  }
+
+  expected = """
+    WS-2 wasn't compared: its role, Intern, has no build
+
+    Unrecognized products
+      "Dell Audio Driver"
+      "Steam"
+
+    """
+  with_folder(folder, () => {
+    expect run_command("in --on 2027-01-07 --machine WS-2") == CommandResult { stdout: expected }
+  })
+}
+
 test "--json gives each machine's differences, and where they're filed" {
   folder = Folder {
     ..java_fleet,
@@ -126,6 +176,49 @@ test "an exception keeps a machine out of a group until it expires" {
     ungrouped = run_command("in --on 2027-01-08 --min-machines 4").stdout
     expect ungrouped.contains("3 unusual") and ungrouped.contains("Unusual machines\n  C (Sales)")
     expect ungrouped.contains("extra    Java 8 [exception ended 2027-01-07: payroll]")
+  })
+}
+
+test "an exception excuses nothing before it begins, between two terms or for the other change" {
+  folder = Folder {
+    catalog: own_names(["Chrome", "Project", "Visio"]),
+    suites: [("Planning", ["Project", "Visio"])],
+    builds: [("Sales", ["Chrome"])],
+    machines: [
+      Batch(["WS-1"], "Sales", ["Chrome", "Visio"]),
+      Batch(["WS-2"], "Sales", ["Chrome", "Project", "Visio"]),
+      Batch(["WS-3"], "Sales", ["Chrome", "Project"]),
+      Batch(["WS-4"], "Sales", [""]),  // It was inventoried, and has nothing.
+    ],
+    exceptions: [
+      "WS-1,extra,Visio,2027-01-08,2027-06-30,starts tomorrow",
+      "WS-2,extra,Planning,2027-01-07,2027-01-07,one day",
+      "WS-3,extra,Project,,2027-01-06,trial",
+      "WS-3,extra,Project,2027-02-01,2027-06-30,renewal",
+      "WS-4,extra,Chrome,,2027-06-30,the other change",
+    ],
+  }
+
+  expected = """
+    Workstations against their builds on 2027-01-07
+      4 machines: 1 as approved, 0 explained by groups, 3 unusual
+      5 differences: 0 in groups, 2 excused, 3 unexplained
+
+    Unusual machines
+      WS-1 (Sales)
+        extra    Visio (part of Planning)
+      WS-3 (Sales)
+        extra    Project (part of Planning) [exception ended 2027-01-06: trial]
+      WS-4 (Sales)
+        missing  Chrome
+
+    Excused by exceptions
+      WS-2 (Sales)
+        extra    Planning (suite of Project, Visio) [excused until 2027-01-07: one day]
+
+    """
+  with_folder(folder, () => {
+    expect run_command("in --on 2027-01-07") == CommandResult { stdout: expected }
   })
 }
 
