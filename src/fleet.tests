@@ -1,18 +1,11 @@
-import ./helpers { date, difference, products }
-
-fn csv(text: Str) -> Sheet { Sheet { name: "test", text } }
+import ./helpers { csv, date, difference, office_policy, products }
 
 fn fleet_of(roles: Str = "WS-1,Sales", inventory: Str = "WS-1,,", granted: Str = "") -> Fleet {
-  defined = Policy.read(
-    csv("product,name,version\nWord,MS Word,\nExcel,MS Excel,\nZoom,Zoom,6"),
-    csv("suite,component\nOffice,Word\nOffice,Excel"),
-    csv("role,product\nSales,Office"),
-  )
   Fleet.read(
-    defined,
-    csv("machine,role\n{roles}"),
-    csv("machine,name,version\n{inventory}"),
-    csv("machine,allows,product,from,until\n{granted}"),
+    office_policy(),
+    csv("machines", "machine,role\n{roles}"),
+    csv("inventory", "machine,name,version\n{inventory}"),
+    csv("exceptions", "machine,allows,product,from,until\n{granted}"),
   )
 }
 

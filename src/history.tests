@@ -8,17 +8,23 @@ import ./helpers { date, differences, products }
 import ./suites { Suite }
 import ./survey { Survey }
 
+// Guessing never reads the catalog, so this one is empty.
+fn policy_of(builds: [Build], known: [Suite] = []) -> Policy {
+  by_role = Map.of(builds, build => (build.role.lower_ascii(), build))
+  Policy { catalog: Catalog.new(), suites: known, builds: by_role }
+}
+
+fn survey_of(machines: [Machine]) -> Survey {
+  Survey(Fleet { machines, skipped: [], unrecognized: Map() }, date("2027-01-07"), 3)
+}
+
 // The heading of a group whose one member has just these differences.
 fn title_for(
   changes: [Difference],
   approved: Str = "Word, Excel, Java 17, Python 3.9, CRM",
 ) -> Text {
   finance = Build { role: "Finance", products: Frozen.of(products("Word, Excel, SAP, Tax")) }
-  defined = Policy {
-    catalog: Catalog.new(),
-    suites: [Suite { name: "Office", components: products("Word, Excel") }],
-    builds: Map.of_pairs([("finance", finance)]),
-  }
+  defined = policy_of([finance], [Suite { name: "Office", components: products("Word, Excel") }])
 
   build = products(approved)
   var installed = build.filter(item => not changes.has(software.missing(item)))
@@ -128,8 +134,8 @@ test "most of a group's machines have to agree on what its version is" {
   })
 
   members = List.filled_by(accounts.size, machine => Member { machine, shares: extras })
-  defined = Policy { catalog: Catalog.new(), suites: [], builds: Map() }
-  expect guess([Group { differences: extras, members }], accounts, defined)[0].title() == title
+  expect guess([Group { differences: extras, members }], accounts, policy_of([]))[0].title()
+    == title
 }
 
 test "an unrecognized name isn't taken for an old version" {
@@ -152,17 +158,10 @@ fn finance_headings(finance: Build, machines: [Machine]) -> List<Text> {
     installed: finance.products,
   }
 
-  given = Fleet { machines: machines + List.filled(100, clean), skipped: [], unrecognized: Map() }
-  found = Survey(given, date("2027-01-07"), 3)
-  defined = Policy {
-    catalog: Catalog.new(),
-    suites: [],
-    builds: Map.of_pairs([("finance", finance)]),
-  }
-
+  found = survey_of(machines + List.filled(100, clean))
   groups = found.groups.filter(each => each.differences.has(helpers.difference("+Finance-0")))
   expect groups.sum(group => group.members.size) == machines.size
-  Set.of(guess(groups, found.accounts, defined).map(each => each.title())).keys()
+  Set.of(guess(groups, found.accounts, policy_of([finance])).map(each => each.title())).keys()
 }
 
 test "a heading says whether machines with another build kept their own" (seed: u64) {
@@ -195,15 +194,9 @@ data Company { builds: List<Build>, machines: List<Machine> }
 
 // Each group, with its heading.
 fn Company.headings(self) -> List<(Group, Text)> {
-  defined = Policy {
-    catalog: Catalog.new(),
-    suites: [Suite { name: "Office", components: products("Word, Excel, Access") }],
-    builds: Map.of(@builds, build => (build.role.lower_ascii(), build)),
-  }
-
-  found =
-    Survey(Fleet { machines: @machines, skipped: [], unrecognized: Map() }, date("2027-01-07"), 3)
-  histories = guess(found.groups, found.accounts, defined)
+  office = Suite { name: "Office", components: products("Word, Excel, Access") }
+  found = survey_of(@machines)
+  histories = guess(found.groups, found.accounts, policy_of(@builds, [office]))
   List.filled_by(histories.size, at => (found.groups[at], histories[at].title()))
 }
 

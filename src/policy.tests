@@ -1,24 +1,12 @@
-import ./helpers { products }
-
-// Reads a small policy, with these rows added to its files.
-fn policy_with(spelling: Str = "", suite: Str = "", build: Str = "") -> Policy {
-  Policy.read(
-    Sheet {
-      name: "catalog",
-      text: "product,name,version\nWord,MS Word,\nExcel,MS Excel,\nZoom,Zoom,6\n{spelling}",
-    },
-    Sheet { name: "suites", text: "suite,component\nOffice,Word\nOffice,Excel\n{suite}" },
-    Sheet { name: "builds", text: "role,product\nSales,Office\n{build}" },
-  )
-}
+import ./helpers { office_policy, products }
 
 fn complaint(spelling: Str = "", suite: Str = "", build: Str = "") -> Text {
-  _ = policy_with(spelling, suite, build) catch e { return "{e.file} {e.line}: {e.message}" }
+  _ = office_policy(spelling, suite, build) catch e { return "{e.file} {e.line}: {e.message}" }
   "none"
 }
 
 test "a build holds a suite's components, and its role can be written in any case" {
-  builds = policy_with(build: "SALES,Zoom\nsales,Word").builds.values()
+  builds = office_policy(build: "SALES,Zoom\nsales,Word").builds.values()
   expect builds == [Build { role: "Sales", products: Frozen.of(products("Word, Excel, Zoom")) }]
 }
 

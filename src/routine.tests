@@ -1,14 +1,8 @@
-import ./helpers { date, difference }
-
-fn csv(text: Str) -> Sheet { Sheet { name: "test", text } }
+import ./helpers { csv, date, difference, office_policy }
 
 fn routine_of(rows: Str) -> Routine {
-  defined = Policy.read(
-    csv("product,name,version\nWord,MS Word,\nExcel,MS Excel,\nZoom,Zoom,6"),
-    csv("suite,component\nOffice,Word\nOffice,Excel"),
-    csv("role,product\nSales,Office\nLab,Zoom"),
-  )
-  Routine(read_rules(csv("kind,role,product,name,until\n{rows}"), defined))
+  defined = office_policy(build: "Lab,Zoom")
+  Routine(read_rules(csv("routine", "kind,role,product,name,until\n{rows}"), defined))
 }
 
 fn Routine.ask(edit self, asked: Difference, role: Str = "Lab", on: Str = "2027-01-07") -> Text? {
