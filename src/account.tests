@@ -30,14 +30,14 @@ test "a difference that moves to a group is no longer individual" {
 }
 
 test "an unrecognized name doesn't stand in for the approved product of that name" {
-  stranger = software.unrecognized("Zoom")
+  namesake = software.unrecognized("Zoom")
   machine = Machine {
     name: "WS-1",
     role: "Sales",
     build: Frozen.of(products("Zoom")),
-    installed: Set.of([stranger]),
+    installed: Set.of([namesake]),
   }
 
   expect Account(machine, date("2027-01-07")).unexplained()
-    == Set.of([difference("-Zoom"), extra(stranger)])
+    == Set.of([difference("-Zoom"), extra(namesake)])
 }

@@ -69,7 +69,7 @@ test "the JSON has every unrecognized name, and every machine that wasn't compar
   machines = samples.generate(edit rng)
   document = json.decode<Document>(outputs(machines, edit rng).0)
   expect document.unrecognized.map(each => (each.name, each.versions, each.machines))
-    == samples.strangers(machines).map(each => (each.name, each.versions, each.machines))
+    == samples.unrecognized_names(machines).map(each => (each.name, each.versions, each.machines))
   expect document.not_compared
     == machines.filter_map(each => some(SkippedEntry { name: each.name, reason: try each.gap() }))
 }

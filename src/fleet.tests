@@ -17,9 +17,9 @@ fn complaint(roles: Str = "", granted: Str = "") -> Text {
 test "a machine's rows are gathered and normalized" {
   inventory = "ws-1,MS Word,\n WS-1,ms word (x64),16\nWS-1,Zoom,6.1\nWS-1,Zoom,5\nWS-1, Tetris ,"
   [machine] = fleet_of("WS-1,sales\nws-1,SALES", inventory).machines else panic("one machine")
-  strangers = Set.of([software.unrecognized("Zoom"), software.unrecognized(" Tetris ")])
+  unrecognized = Set.of([software.unrecognized("Zoom"), software.unrecognized(" Tetris ")])
   expect machine.name == "WS-1" and machine.role == "Sales"
-  expect machine.installed == products("Word, Zoom").union(strangers)
+  expect machine.installed == products("Word, Zoom").union(unrecognized)
 }
 
 test "a machine that can't be compared is set aside, and its unrecognized names are kept" {

@@ -40,10 +40,10 @@ pub fn one_machine(name: Str, found: Survey, known: [Suite]) -> Text? {
   }
 
   skipped = try found.skipped.first_where(each => unicode.name_key(each.name) == key)
-  strangers = found.unrecognized.filter((_, seen) => seen.machines.has(skipped.name))
+  names = found.unrecognized.filter((_, seen) => seen.machines.has(skipped.name))
   page([
     ["{skipped.name} wasn't compared: {skipped.gap.reason()}"],
-    section("Unrecognized products", strangers.keys().sorted().map(each => "\"{each}\"")),
+    section("Unrecognized products", names.keys().sorted().map(each => "\"{each}\"")),
   ])
 }
 

@@ -211,8 +211,8 @@ test "a group's counts, roles and expired exceptions are those of its members" (
 
 test "the report has every unrecognized name, and every machine that wasn't compared" (seed: u64) {
   (machines, printed) = generated_report(seed)
-  strangers = samples.strangers(machines).sorted_by(each => -each.machines.size)
-  expect lines_under("Unrecognized products", printed) == strangers.map(each => {
+  names = samples.unrecognized_names(machines).sorted_by(each => -each.machines.size)
+  expect lines_under("Unrecognized products", printed) == names.map(each => {
     versions = if each.versions.is_empty() { "" } else { ", version {each.versions.join(", ")}" }
     "\"{each.name}\" on {each.machines.size.with_noun("machine", "machines")}{versions}"
   })
@@ -265,7 +265,7 @@ test "the page of a machine that wasn't compared has its unrecognized names" (se
       else panic("every machine has a page")
     expect printed.lines()[0] == "{machine.name} wasn't compared: {gap}"
     expect lines_under("Unrecognized products", printed)
-      == samples.strangers([machine]).map(each => "\"{each.name}\"")
+      == samples.unrecognized_names([machine]).map(each => "\"{each.name}\"")
   }
 }
 

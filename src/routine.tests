@@ -9,17 +9,17 @@ fn Routine.ask(edit self, asked: Difference, role: Str = "Lab", on: Str = "2027-
   @kind_of(asked, role, date(on))
 }
 
-fn stranger(name: Str) -> Difference { software.extra(software.unrecognized(name)) }
+fn unrecognized(name: Str) -> Difference { software.extra(software.unrecognized(name)) }
 
 test "a product's row covers that product, or a suite's components, and only as extras" {
   var routine = routine_of("Tools,,Office,,")
   expect routine.ask(difference(each("+Word", "+Excel"))) == "Tools"
-  expect routine.ask(each(difference("-Word"), difference("+Zoom"), stranger("Word"))) is none
+  expect routine.ask(each(difference("-Word"), difference("+Zoom"), unrecognized("Word"))) is none
 }
 
 test "a name's row covers no recognized product" {
   var routine = routine_of("Tools,,,Zoom,")
-  expect routine.ask(stranger("Zoom")) == "Tools"
+  expect routine.ask(unrecognized("Zoom")) == "Tools"
   expect routine.ask(difference("+Zoom")) is none
 }
 
@@ -33,7 +33,7 @@ test "a row counts for its role, through its last day" {
 test "of the kinds in force, the first by character code wins, whatever the rows' tags" {
   rows = ["audio,,,* Driver (x64),", "Zeta,,,HP *,", "Écran,,,HP *,", "A,,,HP *,2026-01-01"]
   var routine = routine_of(each(rows.join("\n"), rows.reversed().join("\n")))
-  expect routine.ask(stranger("HP Driver (x64)")) == "Zeta"
+  expect routine.ask(unrecognized("HP Driver (x64)")) == "Zeta"
 }
 
 test "a mistake is refused, even in a row that has ended" {

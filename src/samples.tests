@@ -136,14 +136,14 @@ pub fn compared(machines: [Workstation]) -> List<Workstation> {
   machines.filter(machine => machine.gap() is none)
 }
 
-// An unrecognized name. Both lists are sorted.
-pub data Stranger { name: Text, versions: List<Text>, machines: List<Text> }
+// Both lists are sorted.
+pub data UnrecognizedName { name: Text, versions: List<Text>, machines: List<Text> }
 
-pub fn strangers(machines: [Workstation]) -> List<Stranger> {
+pub fn unrecognized_names(machines: [Workstation]) -> List<UnrecognizedName> {
   listings = machines.flat_map(each => each.listings).filter(each => each.meaning.starts_with("?"))
   Set.of(listings.map(each => copy each.written)).keys().sorted().map(name => {
     versioned = listings.filter(each => each.written == name and not each.version.is_empty())
-    Stranger {
+    UnrecognizedName {
       name,
       versions: Set.of(versioned.map(each => copy each.version)).keys().sorted(),
       machines: machines.filter(each => each.installed().has("?{name}")).map(each => each.name),
