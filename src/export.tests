@@ -1,8 +1,6 @@
 // Checks the rules from the CSV files through to the JSON, on generated fleets.
-import random
 import ./helpers { date }
-import ./report
-import ./samples { Drift, Workstation }
+import ./samples { Drift, Sample }
 
 fn DifferenceEntry.drift(self) -> Drift {
   Drift { change: @change.name, meaning: if @recognized { @name } else { "?{@name}" } }
@@ -10,18 +8,13 @@ fn DifferenceEntry.drift(self) -> Drift {
 
 fn day(number: Int?) -> Date? { date(samples.written_day(try number)) }
 
-// Returns the JSON and the plain report, for the rows in some order.
-fn outputs(machines: [Workstation], edit rng: random.Rng) -> (Text, Text) {
-  (found, defined) = samples.surveyed(machines, edit rng)
-  (to_json(found, defined), report.whole_fleet(found, defined))
-}
+fn Sample.json(self) -> Text { to_json(@found, @defined) }
+fn Sample.document(self) -> Document { json.decode<Document>(@json()) }
 
 test "the output adds up to each inventory, and excuses just what it should" (seed: u64) {
-  var rng = random.new(seed)
-  drawn = samples.generate(edit rng)
-  machines = samples.compared(drawn)
-  (encoded, plain) = outputs(drawn, edit rng)
-  document = json.decode<Document>(encoded)
+  sample = Sample.draw(seed)
+  machines = samples.compared(sample.machines)
+  (document, plain) = (sample.document(), sample.report())
   expect document.builds == samples.builds and document.date == date("2027-01-05")
   expect document.machines.map(each => (each.name, each.role))
     == machines.map(each => (each.name, each.role))
@@ -65,9 +58,8 @@ test "the output adds up to each inventory, and excuses just what it should" (se
 }
 
 test "the JSON has every unrecognized name, and every machine that wasn't compared" (seed: u64) {
-  var rng = random.new(seed)
-  machines = samples.generate(edit rng)
-  document = json.decode<Document>(outputs(machines, edit rng).0)
+  sample = Sample.draw(seed)
+  (machines, document) = (sample.machines, sample.document())
   expect document.unrecognized.map(each => (each.name, each.versions, each.machines))
     == samples.unrecognized_names(machines).map(each => (each.name, each.versions, each.machines))
   expect document.not_compared
@@ -75,26 +67,23 @@ test "the JSON has every unrecognized name, and every machine that wasn't compar
 }
 
 test "the order of the rows changes nothing" (seed: u64) {
-  var rng = random.new(seed)
-  machines = samples.generate(edit rng)
-  first = outputs(machines, edit rng)
-  expect outputs(machines, edit rng) == first
+  first = Sample.draw(seed)
+  second = first.again(first.machines)
+  expect (second.json(), second.report()) == (first.json(), first.report())
 }
 
 test "the JSON marks just what's routine, and loses none of it" (seed: u64) {
-  var rng = random.new(seed)
-  (drawn, declared) = (samples.generate(edit rng), samples.draw_declarations(edit rng))
-  (found, defined) = samples.surveyed(drawn, edit rng, declared)
-  document = json.decode<Document>(to_json(found, defined))
-  expect document.unrecognized == json.decode<Document>(outputs(drawn, edit rng).0).unrecognized
+  sample = Sample.draw(seed, has_routine: true)
+  document = sample.document()
+  expect document.unrecognized == sample.again(sample.machines).document().unrecognized
 
-  for at, machine in samples.compared(drawn) {
+  for at, machine in samples.compared(sample.machines) {
     entry = document.machines[at]
     differences = entry.group_differences + entry.individual_differences
     expect machine.rebuilt(differences.map(each => each.drift())) == machine.installed()
     expect entry.group_differences.all(each => each.routine is none)
 
-    kinds = machine.routine(declared)
+    kinds = machine.routine(sample.declared)
     for difference in differences {
       drift = difference.drift()
       ended = if kinds.has(drift.meaning) { none } else { machine.exception_ended(drift) }

@@ -1,6 +1,5 @@
 // Reads the plain report back as a person would, and checks it against generated fleets.
-import random
-import ./samples { Declaration, Drift, Workstation }
+import ./samples { Declaration, Drift, Sample, Workstation }
 
 // A page's paragraphs by their headings, without their indentation and with wrapped lists rejoined.
 fn sections(printed: Str) -> Map<Text, List<Text>> {
@@ -146,15 +145,9 @@ fn read_machines(printed: Str, machines: [Workstation]) -> List<Reading> {
   })
 }
 
-fn generated_report(seed: u64) -> (List<Workstation>, Text) {
-  var rng = random.new(seed)
-  machines = samples.generate(edit rng)
-  (found, defined) = samples.surveyed(machines, edit rng)
-  (machines, whole_fleet(found, defined))
-}
-
 test "the report adds up to each inventory, and excuses just what it should" (seed: u64) {
-  (machines, printed) = generated_report(seed)
+  sample = Sample.draw(seed)
+  (machines, printed) = (sample.machines, sample.report())
   for reading in read_machines(printed, machines) {
     machine = reading.machine
     faults = reading.grouped() + reading.unexplained
@@ -165,7 +158,8 @@ test "the report adds up to each inventory, and excuses just what it should" (se
 }
 
 test "the most unusual machines come first, and the summary counts what follows it" (seed: u64) {
-  (machines, printed) = generated_report(seed)
+  sample = Sample.draw(seed)
+  (machines, printed) = (sample.machines, sample.report())
   readings = read_machines(printed, machines)
   unusual = readings.filter(each => not each.unexplained.is_empty())
   expect by_machine(lines_under("Unusual machines", printed)).keys()
@@ -187,7 +181,8 @@ test "the most unusual machines come first, and the summary counts what follows 
 }
 
 test "a group's counts, roles and expired exceptions are those of its members" (seed: u64) {
-  (machines, printed) = generated_report(seed)
+  sample = Sample.draw(seed)
+  (machines, printed) = (sample.machines, sample.report())
   groups = read_groups(printed)
   rows = lines_under("Group  Machines  Differences  Likely history", printed)
   expect rows.size == groups.size
@@ -210,7 +205,8 @@ test "a group's counts, roles and expired exceptions are those of its members" (
 }
 
 test "the report has every unrecognized name, and every machine that wasn't compared" (seed: u64) {
-  (machines, printed) = generated_report(seed)
+  sample = Sample.draw(seed)
+  (machines, printed) = (sample.machines, sample.report())
   names = samples.unrecognized_names(machines).sorted_by(each => -each.machines.size)
   expect lines_under("Unrecognized products", printed) == names.map(each => {
     versions = if each.versions.is_empty() { "" } else { ", version {each.versions.join(", ")}" }
@@ -219,6 +215,11 @@ test "the report has every unrecognized name, and every machine that wasn't comp
 
   expect lines_under("Not compared", printed)
     == machines.filter_map(each => each.gap().map(gap => "{each.name}: {gap}"))
+}
+
+fn Sample.page_of(self, machine: Workstation) -> Text {
+  one_machine(machine.name.lower_ascii(), @found, @defined.suites)
+    else panic("every machine has a page")
 }
 
 fn check_account(printed: Str, reading: Reading) {
@@ -246,23 +247,17 @@ fn software_under(heading: Str, printed: Str) -> List<Text> {
 }
 
 test "one machine's page adds up to its inventory, and agrees with the report" (seed: u64) {
-  var rng = random.new(seed)
-  machines = samples.generate(edit rng)
-  (found, defined) = samples.surveyed(machines, edit rng)
-  for reading in read_machines(whole_fleet(found, defined), machines) {
-    printed = one_machine(reading.machine.name.lower_ascii(), found, defined.suites)
-    check_account(printed else panic("every machine has a page"), reading)
+  sample = Sample.draw(seed)
+  for reading in read_machines(sample.report(), sample.machines) {
+    check_account(sample.page_of(reading.machine), reading)
   }
 }
 
 test "the page of a machine that wasn't compared has its unrecognized names" (seed: u64) {
-  var rng = random.new(seed)
-  machines = samples.generate(edit rng)
-  (found, defined) = samples.surveyed(machines, edit rng)
-  for machine in machines {
+  sample = Sample.draw(seed)
+  for machine in sample.machines {
     gap = machine.gap() else continue
-    printed = one_machine(machine.name.lower_ascii(), found, defined.suites)
-      else panic("every machine has a page")
+    printed = sample.page_of(machine)
     expect printed.lines()[0] == "{machine.name} wasn't compared: {gap}"
     expect lines_under("Unrecognized products", printed)
       == samples.unrecognized_names([machine]).map(each => "\"{each.name}\"")
@@ -270,7 +265,7 @@ test "the page of a machine that wasn't compared has its unrecognized names" (se
 }
 
 test "generated fleets reach the report's rarer lines" {
-  reports = List.filled_by(40, seed => generated_report(u64(seed)).1)
+  reports = List.filled_by(40, seed => Sample.draw(u64(seed)).report())
   phrases = [
     "but not:  ",
     "Exception expired on: ",
@@ -287,18 +282,9 @@ test "generated fleets reach the report's rarer lines" {
   expect phrases.filter(phrase => not reports.any(each => each.contains(phrase))).is_empty()
 }
 
-// A generated fleet that has a routine.csv, and its report.
-data RoutineSample { machines: List<Workstation>, declared: List<Declaration>, printed: Text }
-
-fn RoutineSample.new(edit rng: random.Rng) -> RoutineSample {
-  (machines, declared) = (samples.generate(edit rng), samples.draw_declarations(edit rng))
-  (found, defined) = samples.surveyed(machines, edit rng, declared)
-  RoutineSample { machines, declared, printed: whole_fleet(found, defined) }
-}
-
 test "groups and unusual machines are as if the routine software weren't installed" (seed: u64) {
-  var rng = random.new(seed)
-  RoutineSample { machines, declared, printed } = RoutineSample(edit rng)
+  sample = Sample.draw(seed, has_routine: true)
+  (machines, declared) = (sample.machines, sample.declared)
   stripped = machines.map(machine => {
     kinds = machine.routine(declared)
     Workstation {
@@ -307,8 +293,7 @@ test "groups and unusual machines are as if the routine software weren't install
     }
   })
 
-  (found, defined) = samples.surveyed(stripped, edit rng)
-  (actual, expected) = (sections(printed), sections(whole_fleet(found, defined)))
+  (actual, expected) = (sections(sample.report()), sections(sample.again(stripped).report()))
   top = "Workstations against their builds on 2027-01-05"
   changed = [top, "Unrecognized products", "Routine software"]
   expect actual.filter((heading, _) => not changed.has(heading))
@@ -323,9 +308,8 @@ test "groups and unusual machines are as if the routine software weren't install
 }
 
 test "routine software is listed by kind, with the machines where it's routine" (seed: u64) {
-  var rng = random.new(seed)
-  RoutineSample { machines, declared, printed } = RoutineSample(edit rng)
-  marked = machines.map(each => each.routine(declared))
+  sample = Sample.draw(seed, has_routine: true)
+  marked = sample.machines.map(each => each.routine(sample.declared))
   var expected = List<Text>()
   for kind in Set.of(marked.flat_map(kinds => kinds.values())).keys().sorted() {
     holders = marked.count(kinds => kinds.values().has(kind))
@@ -341,30 +325,28 @@ test "routine software is listed by kind, with the machines where it's routine" 
     expected += ranked.sorted().map(each => each.2)
   }
 
-  expect lines_under("Routine software", printed) == expected
+  expect lines_under("Routine software", sample.report()) == expected
 }
 
 test "an unrecognized name is only left out if it's shown as routine, and is so on every machine" (
   seed: u64,
 ) {
-  var rng = random.new(seed)
-  machines = samples.generate(edit rng)
+  sample = Sample.draw(seed, has_routine: true)
+  machines = sample.machines
 
   // A row for each role covers every compared machine, as a blank role does, but no other machine.
   spells_out_roles = each(false, true)
-  declared = samples.draw_declarations(edit rng).flat_map(row => {
+  declared = sample.declared.flat_map(row => {
     if row.role != "" or not spells_out_roles { return List.filled(1, row) }
     samples.builds.keys().map(role => Declaration { ..row, role })
   })
 
-  (audited, defined) = samples.surveyed(machines, edit rng)
-  expected = lines_under("Unrecognized products", whole_fleet(audited, defined)).filter(line => {
+  expected = lines_under("Unrecognized products", sample.again(machines).report()).filter(line => {
     meaning = "?{line[1..].cut('"').0}"
     holders = machines.filter(each => each.installed().has(meaning))
     samples.compared(holders).is_empty()
       or holders.any(each => each.kind_of(meaning, declared) is none)
   })
 
-  (found, _) = samples.surveyed(machines, edit rng, declared)
-  expect lines_under("Unrecognized products", whole_fleet(found, defined)) == expected
+  expect lines_under("Unrecognized products", sample.again(machines, declared).report()) == expected
 }

@@ -2,8 +2,9 @@
 // expected is worked out from the tables below, with none of the program's own code.
 import random
 import ./fleet { Fleet }
-import ./helpers { date }
+import ./helpers { csv, date }
 import ./policy { Policy }
+import ./report
 import ./routine
 import ./sheet { Sheet }
 import ./survey { Survey }
@@ -152,7 +153,7 @@ pub fn unrecognized_names(machines: [Workstation]) -> List<UnrecognizedName> {
 }
 
 // Machines are copies of a few images, with a little noise, so that groups form.
-pub fn generate(edit rng: random.Rng) -> List<Workstation> {
+fn draw_machines(edit rng: random.Rng) -> List<Workstation> {
   images = List.filled_by(3, _ => Listing.all.filter(_ => rng.below(2) == 0))
   List.filled_by(rng.below(30), number => {
     image = images[rng.below(3)]
@@ -189,7 +190,7 @@ fn draw_grant(edit rng: random.Rng) -> Grant {
   }
 }
 
-pub fn draw_declarations(edit rng: random.Rng) -> List<Declaration> {
+fn draw_declarations(edit rng: random.Rng) -> List<Declaration> {
   List.filled_by(rng.below(16), _ => {
     (cells, covers) = targets[rng.below(targets.size)]
     Declaration {
@@ -204,15 +205,34 @@ pub fn draw_declarations(edit rng: random.Rng) -> List<Declaration> {
 
 fn shuffled(header: Str, take rows: List<Text>, edit rng: random.Rng) -> Sheet {
   rng.shuffle(edit rows)
-  Sheet { name: "test", text: "{header}\n{rows.join("\n")}" }
+  csv("test", "{header}\n{rows.join("\n")}")
 }
 
+// A drawn fleet, and what the program made of its files.
+pub data Sample {
+  machines: List<Workstation>,
+  declared: List<Declaration>,
+  found: Survey,
+  defined: Policy,
+  rng: random.Rng,  // For the order of the rows, if it's surveyed again.
+}
+
+pub fn Sample.draw(seed: u64, has_routine: Bool = false) -> Sample {
+  var rng = random.new(seed)
+  machines = draw_machines(edit rng)
+  declared = if has_routine { draw_declarations(edit rng) } else { [] }
+  surveyed(machines, declared, rng)
+}
+
+// Surveys these machines and routine rows in place of the drawn ones, in another order of rows.
+pub fn Sample.again(self, machines: [Workstation], declared: [Declaration] = []) -> Sample {
+  surveyed(machines, declared, @rng)
+}
+
+pub fn Sample.report(self) -> Text { report.whole_fleet(@found, @defined) }
+
 // Writes the files with their rows in some order, and has the program read and survey them.
-pub fn surveyed(
-  machines: [Workstation],
-  edit rng: random.Rng,
-  declared: [Declaration] = [],
-) -> (Survey, Policy) {
+fn surveyed(machines: [Workstation], declared: [Declaration], take rng: random.Rng) -> Sample {
   spellings: List<Text> = [
     "Word,MS Word,", "Excel,MS Excel,", "Access,MS Access,",
     "Java 8,Java 8.#,", "Java 17,Java 17.#,", "Zoom,Zoom,6",
@@ -252,7 +272,8 @@ pub fn surveyed(
   })
 
   rules = routine.read_rules(shuffled("kind,role,product,name,until", rows, edit rng), defined)
-  (Survey(workstations, date(written_day(today)), 3, rules), defined)
+  found = Survey(workstations, date(written_day(today)), 3, rules)
+  Sample { machines, declared, found, defined, rng }
 }
 
 fn in_any_case(name: Str, edit rng: random.Rng) -> Text {
