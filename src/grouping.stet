@@ -1,13 +1,14 @@
 // Finds sets of differences that repeatedly occur together.
 //
 // Each difference in turn, commonest first, is the seed of a set: itself and the differences that
-// go with it. The machines that have most of that set become a group, and what the group explains
-// is taken out of the search. A machine can so be in several groups, one for each of its histories.
-// Machines that are left with just the same differences become a group too. Last, so does any one
-// difference that's still common.
+// go with it. The machines that have three quarters of that set become a group, and what it
+// explains is taken out of the search. A machine can so be in several groups, one for each of its
+// histories. Machines that are left with just the same differences become a group too. Last, so
+// does any one difference that's still common.
 //
 // That a handful of machines share software which nobody has cataloged explains nothing, so those
 // groups are then dropped. A name that this leaves common is still a group.
+import ./fractions { is_majority, three_quarters_of }
 import ./software { Difference }
 
 pub type MinMachines = Int where it >= 2
@@ -204,7 +205,7 @@ fn Search.best_around(self, seed: DifferenceId) -> Candidate? {
     Overlap { fleet: @open.size, with_seed, with_other: @holders[id].size, with_both }.is_telling()
   })
 
-  // The loosest companions can make a set that few machines have most of, so try without them too.
+  // The loosest companions can make a set that few machines can join, so try without them too.
   var sets = [4, 3, 2].map(quarters => {
     companions.filter((_, with_both) => 4 * with_both >= quarters * with_seed).keys().sorted()
   })
@@ -235,7 +236,7 @@ data Overlap { fleet: Int, with_seed: Int, with_other: Int, with_both: Int }
 fn Overlap.is_telling(self) -> Bool {
   with_either = @with_seed + @with_other - @with_both
   nearly_coincide = 10 * @with_both >= 9 * with_either
-  usually_follows = 2 * @with_both > @with_seed
+  usually_follows = is_majority(@with_both, @with_seed)
   is_fair_share = 10 * @with_both >= @with_other
   is_twice_as_likely =
     @with_both * (@fleet - @with_seed) > 2 * (@with_other - @with_both) * @with_seed
@@ -247,7 +248,7 @@ fn Overlap.is_telling(self) -> Bool {
 // of the members.
 fn Search.settle(self, take ids: List<DifferenceId>) -> Candidate? {
   while ids.size >= 2 {
-    machines = reaching(tally(@holders, ids), (3 * ids.size).ceil_div(4))
+    machines = reaching(tally(@holders, ids), three_quarters_of(ids.size))
     counts = tally(@open, machines)
     needed = max(@min_machines, machines.size / 2 + 1)
     typical = ids.filter(id => counts.get(id) is some(count) and count >= needed)

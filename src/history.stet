@@ -3,6 +3,7 @@
 import unicode
 import ./account { Account }
 import ./builds { Builds, Lead }
+import ./fractions { is_majority, is_three_quarters, three_quarters_of }
 import ./grouping { Group }
 import ./names
 import ./policy { Build, Policy }
@@ -95,7 +96,7 @@ fn Poll.new(differences: [Difference], builds: Builds) -> Poll {
   }
 
   leads =
-    builds.leads(differences, (3 * differences.size).ceil_div(4)).filter(lead => lead.gained > 0)
+    builds.leads(differences, three_quarters_of(differences.size)).filter(lead => lead.gained > 0)
   Poll { releases, displaced, leads: leads.sorted_by(lead => -lead.accounted) }
 }
 
@@ -124,10 +125,10 @@ fn decide(poll: Poll, group: Group, accounts: [Account], builds: Builds) -> Hist
     member.shares.all(each => accounts[member.machine].standing(each) is :expired(_))
   })
 
-  if 2 * lapsed > group.members.size { return :expired_exceptions }
+  if is_majority(lapsed, group.members.size) { return :expired_exceptions }
 
   for history, count in poll.votes {
-    if 2 * count <= group.members.size { continue }
+    if not is_majority(count, group.members.size) { continue }
     :other_build(role) = history else return history
     winner = poll.leads.first_where(lead => builds.all[lead.at].role == role)
       else panic("only a lead gets votes")
@@ -161,12 +162,13 @@ fn with_own_builds(other: Build, group: Group, accounts: [Account]) -> History {
     machine = accounts[member.machine].machine
     own = machine.build.difference(other.products)
     kept = own.count(item => machine.installed.has(item))
-    if own.is_empty() or is_most(kept, own.size) { keeping += 1 }
-    if is_most(own.size - kept, own.size) { lacking += 1 }
+    if own.is_empty() or is_three_quarters(kept, own.size) { keeping += 1 }
+    if is_three_quarters(own.size - kept, own.size) { lacking += 1 }
   }
 
-  if 2 * lacking > group.members.size { return :swapped_build(other.role) }
-  if 2 * keeping > group.members.size { :added_build(other.role) } else { :other_build(other.role) }
+  if is_majority(lacking, group.members.size) { return :swapped_build(other.role) }
+  if is_majority(keeping, group.members.size) { return :added_build(other.role) }
+  :other_build(other.role)
 }
 
 fn plain_guess(differences: [Difference]) -> History {
@@ -174,9 +176,8 @@ fn plain_guess(differences: [Difference]) -> History {
   if differences.all(each => each.change == :extra) { :added } else { :unknown }
 }
 
-fn is_most(part: Int, whole: Int) -> Bool { part > 0 and 4 * part >= 3 * whole }
-
-// Most of the differences are other versions of approved products, or the versions they displace.
+// Three quarters of the differences are other versions of approved products, or the versions they
+// displace.
 fn upgrade(poll: Poll, differences: [Difference], own: OwnBuild) -> History? {
   var explained = poll.displaced.count(item => own.products.has(item))
   var is_behind = false, is_unordered = false
@@ -192,7 +193,7 @@ fn upgrade(poll: Poll, differences: [Difference], own: OwnBuild) -> History? {
     }
   }
 
-  if not is_most(explained, differences.size) { return none }
+  if not is_three_quarters(explained, differences.size) { return none }
   if is_behind { return :unfinished_upgrade }
   if is_unordered { :other_version } else { :early_upgrade }
 }
@@ -219,14 +220,15 @@ fn release_of(item: Software) -> Release? {
   if release.version.is_empty() { none } else { release }
 }
 
-// Most of the differences lead toward another build, and they bring in most of what it adds.
+// Three quarters of the differences lead toward another build, and they bring in as much of what it
+// adds.
 fn other_build(leads: [Lead], edit own: OwnBuild, builds: Builds) -> History? {
   if leads.is_empty() { return none }
 
   overlaps = own.overlaps.take() else builds.overlaps(own.products.keys())
   best = leads.first_where(lead => {
     added = builds.all[lead.at].products.size - overlaps[lead.at]
-    is_most(lead.gained, added)
+    is_three_quarters(lead.gained, added)
   })
 
   own.overlaps = overlaps
