@@ -5,10 +5,10 @@ import ./account { Account }
 import ./builds { Builds, Lead }
 import ./fractions { is_majority, is_three_quarters, three_quarters_of }
 import ./grouping { Group }
-import ./names
 import ./policy { Build, Policy }
 import ./software { Difference, Software }
 import ./suites { Suite }
+import ./versions { BuildVersions, GroupVersions, Upgrade }
 
 pub type History =
   | expired_exceptions
@@ -49,7 +49,7 @@ pub fn guess(groups: [Group], accounts: [Account], defined: Policy) -> List<Hist
     var own = OwnBuild(voters.build, defined.suites)
     for alike in voters.groups.chunks_by(at => at) {
       at = alike[0]
-      vote = upgrade(polls[at], groups[at].differences, own)
+      vote = polls[at].versions.upgrade_from(own.versions).map(each => upgrade_history(each))
         else other_build(polls[at].leads, edit own, builds)
         else incomplete_suite(groups[at].differences, own)
         else continue
@@ -77,47 +77,38 @@ fn voters_by_role(groups: [Group], accounts: [Account]) -> Map<Text, Voters> {
 
 // What a group's differences say whatever the role, and how many machines suggest each history.
 data Poll {
-  releases: List<Release>,  // The extras that have a version.
-  displaced: List<Software>,  // The missing products that are other versions of those.
+  versions: GroupVersions,
   leads: List<Lead>,  // The builds that could get votes, starting with those that account for most.
   votes: Map<History, Int> = Map(),
 }
 
 fn Poll.new(differences: [Difference], builds: Builds) -> Poll {
   extras = software.with_change(differences, :extra)
-  releases = extras.filter_map(item => release_of(item))
-  families = Set.of(releases.map(found => found.family))
-  displaced = software.with_change(differences, :missing)
-    .filter(item => { release_of(item) is some(lost) and families.has(lost.family) })
 
   // A single product isn't a build. Most groups stop here, and never go through the builds.
   if differences.size < 2 or not extras.any(item => builds.any_has(item)) {
-    return Poll { releases, displaced, leads: [] }
+    return Poll { versions: GroupVersions(differences), leads: [] }
   }
 
   leads =
     builds.leads(differences, three_quarters_of(differences.size)).filter(lead => lead.gained > 0)
-  Poll { releases, displaced, leads: leads.sorted_by(lead => -lead.accounted) }
+  Poll { versions: GroupVersions(differences), leads: leads.sorted_by(lead => -lead.accounted) }
 }
 
 // What a role's build says, whatever the group.
 data OwnBuild {
   products: Frozen<Set<Software>>,
   suites: List<Suite>,
-  // Each family's latest year, and its latest other version.
-  newest: Map<List<Text>, List<Release>>,
+  versions: BuildVersions,
   overlaps: List<Int>? = none,  // With each other build. Most roles never need these.
 }
 
 fn OwnBuild.new(products: Frozen<Set<Software>>, known: [Suite]) -> OwnBuild {
-  var newest = products.filter_map(item => release_of(item)).group_by(each => each.family)
-  for _, edit alike in newest {
-    alike.sort_by(each => (each.is_year, each.version))
-    alike.reverse()
-    alike.dedup_by(each => each.is_year)
+  OwnBuild {
+    products,
+    suites: suites.condense(products, known).suites,
+    versions: BuildVersions(products),
   }
-
-  OwnBuild { products, suites: suites.condense(products, known).suites, newest }
 }
 
 fn decide(poll: Poll, group: Group, accounts: [Account], builds: Builds) -> History {
@@ -176,48 +167,10 @@ fn plain_guess(differences: [Difference]) -> History {
   if differences.all(each => each.change == :extra) { :added } else { :unknown }
 }
 
-// Three quarters of the differences are other versions of approved products, or the versions they
-// displace.
-fn upgrade(poll: Poll, differences: [Difference], own: OwnBuild) -> History? {
-  var explained = poll.displaced.count(item => own.products.has(item))
-  var is_behind = false, is_unordered = false
-  for found in poll.releases {
-    relatives = own.newest.get(found.family) else continue
-    explained += 1
-    for approved in relatives {
-      if found.is_year != approved.is_year {
-        is_unordered = true  // The names don't say whether Word 2016 came before Word 365.
-      } else if found.version < approved.version {
-        is_behind = true
-      }
-    }
-  }
-
-  if not is_three_quarters(explained, differences.size) { return none }
-  if is_behind { return :unfinished_upgrade }
-  if is_unordered { :other_version } else { :early_upgrade }
-}
-
-// A product's name, as its numbers, without leading zeros, and its other words.
-data Release { family: List<Text>, version: List<(Int, Text)>, is_year: Bool }
-
-fn Release.new(name: Str) -> Release {
-  words = names.words(name)
-  parts = words
-    .filter(word => names.is_number(word))
-    .flat_map(word => word.split('.').map(part => copy part[part.skip(0, "0")..]))
-  Release {
-    family: words.filter(word => not names.is_number(word)),
-    version: parts.map(digits => (digits.size, digits)),  // The length puts 8 before 17.
-    is_year: parts.first()?.to_int() is some(1990..=2099),
-  }
-}
-
-// It's none for an unrecognized name, and for a product whose name has no number.
-fn release_of(item: Software) -> Release? {
-  if not item.is_recognized { return none }
-  release = Release(item.name)
-  if release.version.is_empty() { none } else { release }
+table upgrade_history(upgrade: Upgrade) -> History {
+  :behind    => :unfinished_upgrade
+  :unordered => :other_version
+  :ahead     => :early_upgrade
 }
 
 // Three quarters of the differences lead toward another build, and they bring in as much of what it

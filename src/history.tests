@@ -58,19 +58,6 @@ test "weak evidence gets only a plain description" {
   expect title_for(differences("-CRM, +Tetris")) == "cause unknown"
 }
 
-type Part = Int where 0 <= it <= 120
-type Width = Int where 1 <= it <= 4
-
-test "versions are ordered as their numbers are, however they're padded" (
-  first: (Part, Part),
-  second: (Part, Part),
-  widths: (Width, Width),
-) {
-  a = Release("Tool {first.0}.{first.1.zero_pad(widths.0)}")
-  b = Release("Tool {second.0}.{second.1.zero_pad(widths.1)}")
-  expect (a.version < b.version) == (first < second)
-}
-
 // A drawn product. It's a year by the list that it was drawn from, and not by reading its name.
 data Edition { name: Text, is_year: Bool, numbers: List<Int> }
 
