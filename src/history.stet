@@ -1,21 +1,20 @@
 // Guesses how a group's machines came to differ. The guess is only a heading: it never changes what
 // is reported as a difference.
-import unicode
-import ./account { Account }
-import ./builds { Builds, Lead }
-import ./fractions { is_majority, is_three_quarters, three_quarters_of }
+import ./account { Account, Machine }
+import ./builds { Additions, Builds, Lead }
+import ./fractions { is_majority, is_three_quarters }
 import ./grouping { Group }
 import ./policy { Build, Policy }
 import ./software { Difference, Software }
 import ./suites { Suite }
-import ./versions { BuildVersions, GroupVersions, Upgrade }
+import ./versions { BuildVersions, GroupVersions }
 
 pub type History =
   | expired_exceptions
   | unfinished_upgrade
   | early_upgrade
   | other_version
-  | other_build(role: Text)
+  | mixed_build(role: Text)
   | swapped_build(role: Text)
   | added_build(role: Text)
   | incomplete_suite(name: Text)
@@ -29,7 +28,7 @@ pub fn History.title(self) -> Text {
     :unfinished_upgrade => "an unfinished upgrade"
     :early_upgrade => "an upgrade ahead of the build"
     :other_version => "another version of approved software"
-    :other_build(role) => "the {role} build, and some of their own"
+    :mixed_build(role) => "the {role} build, and some of their own"
     :swapped_build(role) => "the {role} build in place of their own"
     :added_build(role) => "the {role} build on top of their own"
     :incomplete_suite(name) => "an incomplete {name}"
@@ -49,9 +48,9 @@ pub fn guess(groups: [Group], accounts: [Account], defined: Policy) -> List<Hist
     var own = OwnBuild(voters.build, defined.suites)
     for alike in voters.groups.chunks_by(at => at) {
       at = alike[0]
-      vote = polls[at].versions.upgrade_from(own.versions).map(each => upgrade_history(each))
-        else other_build(polls[at].leads, edit own, builds)
-        else incomplete_suite(groups[at].differences, own)
+      vote = upgrade_vote(polls[at], own)
+        else build_vote(polls[at], edit own, builds)
+        else suite_vote(groups[at].differences, own)
         else continue
       polls[at].votes.get_or_insert(vote, 0) += alike.size
     }
@@ -75,24 +74,15 @@ fn voters_by_role(groups: [Group], accounts: [Account]) -> Map<Text, Voters> {
   by_role
 }
 
-// What a group's differences say whatever the role, and how many machines suggest each history.
-data Poll {
-  versions: GroupVersions,
-  leads: List<Lead>,  // The builds that could get votes, starting with those that account for most.
-  votes: Map<History, Int> = Map(),
-}
+// What a group's differences suggest for one machine. A build only becomes a heading once the
+// machines' inventories have been read.
+type Vote = heading(History) | build(Lead)
+
+// What a group's differences say whatever the role, and how many machines cast each vote.
+data Poll { versions: GroupVersions, leads: List<Lead>, votes: Map<Vote, Int> = Map() }
 
 fn Poll.new(differences: [Difference], builds: Builds) -> Poll {
-  extras = software.with_change(differences, :extra)
-
-  // A single product isn't a build. Most groups stop here, and never go through the builds.
-  if differences.size < 2 or not extras.any(item => builds.any_has(item)) {
-    return Poll { versions: GroupVersions(differences), leads: [] }
-  }
-
-  leads =
-    builds.leads(differences, three_quarters_of(differences.size)).filter(lead => lead.gained > 0)
-  Poll { versions: GroupVersions(differences), leads: leads.sorted_by(lead => -lead.accounted) }
+  Poll { versions: GroupVersions(differences), leads: builds.leads(differences) }
 }
 
 // What a role's build says, whatever the group.
@@ -100,7 +90,7 @@ data OwnBuild {
   products: Frozen<Set<Software>>,
   suites: List<Suite>,
   versions: BuildVersions,
-  overlaps: List<Int>? = none,  // With each other build. Most roles never need these.
+  additions: Additions? = none,  // Most roles never need these.
 }
 
 fn OwnBuild.new(products: Frozen<Set<Software>>, known: [Suite]) -> OwnBuild {
@@ -111,6 +101,35 @@ fn OwnBuild.new(products: Frozen<Set<Software>>, known: [Suite]) -> OwnBuild {
   }
 }
 
+fn upgrade_vote(poll: Poll, own: OwnBuild) -> Vote? {
+  :heading(match try poll.versions.upgrade_from(own.versions) {
+    :behind => :unfinished_upgrade
+    :unordered => :other_version
+    :ahead => :early_upgrade
+  })
+}
+
+fn build_vote(poll: Poll, edit own: OwnBuild, builds: Builds) -> Vote? {
+  if poll.leads.is_empty() { return none }
+
+  additions = own.additions.take() else builds.additions_to(own.products)
+  lead = additions.pointed_to(poll.leads)
+  own.additions = additions
+  :build(try lead)
+}
+
+// The differences are some, but not all, of the components of an approved suite.
+fn suite_vote(differences: [Difference], own: OwnBuild) -> Vote? {
+  for suite in own.suites {
+    is_within = differences.all(each => suite.components.has(each.software))
+    if is_within and differences.size < suite.components.size {
+      return :heading(:incomplete_suite(suite.name))
+    }
+  }
+
+  none
+}
+
 fn decide(poll: Poll, group: Group, accounts: [Account], builds: Builds) -> History {
   lapsed = group.members.count(member => {
     member.shares.all(each => accounts[member.machine].standing(each) is :expired(_))
@@ -118,84 +137,38 @@ fn decide(poll: Poll, group: Group, accounts: [Account], builds: Builds) -> Hist
 
   if is_majority(lapsed, group.members.size) { return :expired_exceptions }
 
-  for history, count in poll.votes {
+  for vote, count in poll.votes {
     if not is_majority(count, group.members.size) { continue }
-    :other_build(role) = history else return history
-    winner = poll.leads.first_where(lead => builds.all[lead.at].role == role)
-      else panic("only a lead gets votes")
-    rivals = builds.leads(group.differences, winner.accounted).map(lead => builds.all[lead.at])
-    return with_own_builds(least_lacked(rivals, group, accounts), group, accounts)
+    match vote {
+      :heading(history) => return history
+      :build(winner) => {
+        var machines = List<read Machine>()
+        for member in group.members { machines.push(accounts[member.machine].machine) }
+        return with_own_builds(builds.best_fit(group.differences, winner, machines), machines)
+      }
+    }
   }
 
   plain_guess(group.differences)
 }
 
-// The build of which the group's machines lack the fewest products, all told.
-fn least_lacked(rivals: [Build], group: Group, accounts: [Account]) -> Build {
-  if rivals is [only] { return only }
-
-  var holders = Map<Software, Int>()
-  for member in group.members {
-    for item in accounts[member.machine].machine.installed { holders.increment(item) }
-  }
-
-  rivals.min_by(build => {
-    lacked = build.products.keys().sum(item => group.members.size - (holders.get(item) else 0))
-    (lacked, build.products.size, unicode.name_key(build.role))
-  }) else panic("the build that was voted for is a rival")
-}
-
-// Says what became of the members' own builds. That's read from their inventories, since what they
+// Says what became of the machines' own builds. That's read from their inventories, since what they
 // lack may be in other groups, or in none.
-fn with_own_builds(other: Build, group: Group, accounts: [Account]) -> History {
+fn with_own_builds(other: Build, machines: [read Machine]) -> History {
   var keeping = 0, lacking = 0
-  for member in group.members {
-    machine = accounts[member.machine].machine
+  for machine in machines {
     own = machine.build.difference(other.products)
     kept = own.count(item => machine.installed.has(item))
     if own.is_empty() or is_three_quarters(kept, own.size) { keeping += 1 }
     if is_three_quarters(own.size - kept, own.size) { lacking += 1 }
   }
 
-  if is_majority(lacking, group.members.size) { return :swapped_build(other.role) }
-  if is_majority(keeping, group.members.size) { return :added_build(other.role) }
-  :other_build(other.role)
+  if is_majority(lacking, machines.size) { return :swapped_build(other.role) }
+  if is_majority(keeping, machines.size) { return :added_build(other.role) }
+  :mixed_build(other.role)
 }
 
 fn plain_guess(differences: [Difference]) -> History {
   if differences.all(each => each.change == :missing) { return :not_installed }
   if differences.all(each => each.change == :extra) { :added } else { :unknown }
-}
-
-table upgrade_history(upgrade: Upgrade) -> History {
-  :behind    => :unfinished_upgrade
-  :unordered => :other_version
-  :ahead     => :early_upgrade
-}
-
-// Three quarters of the differences lead toward another build, and they bring in as much of what it
-// adds.
-fn other_build(leads: [Lead], edit own: OwnBuild, builds: Builds) -> History? {
-  if leads.is_empty() { return none }
-
-  overlaps = own.overlaps.take() else builds.overlaps(own.products.keys())
-  best = leads.first_where(lead => {
-    added = builds.all[lead.at].products.size - overlaps[lead.at]
-    is_three_quarters(lead.gained, added)
-  })
-
-  own.overlaps = overlaps
-  best.map(lead => History.other_build(builds.all[lead.at].role))
-}
-
-// The differences are some, but not all, of the components of an approved suite.
-fn incomplete_suite(differences: [Difference], own: OwnBuild) -> History? {
-  for suite in own.suites {
-    is_within = differences.all(each => suite.components.has(each.software))
-    if is_within and differences.size < suite.components.size {
-      return :incomplete_suite(suite.name)
-    }
-  }
-
-  none
 }

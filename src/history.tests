@@ -260,6 +260,9 @@ test "a build that has none of a group's extras is named, if it accounts for as 
     == ["the Kiosk build in place of their own"]
 }
 
+// The model votes for a build by its role, and knows nothing of leads.
+type ModelVote = heading(History) | build(role: Text)
+
 // A plain model of the headings of drawn companies, which have no exceptions.
 fn Company.model_heading(self, group: Group) -> History {
   changes = group.differences
@@ -276,7 +279,11 @@ fn Company.model_heading(self, group: Group) -> History {
     }
   }
 
-  :other_build(role) = winner else return winner
+  role = match winner {
+    :heading(history) => return history
+    :build(voted) => voted
+  }
+
   suggested = @builds.first_where(build => build.role == role) else panic("votes are for builds")
   rivals =
     @builds.filter(build => accounted(build, changes).size >= accounted(suggested, changes).size)
@@ -299,7 +306,7 @@ fn Company.model_heading(self, group: Group) -> History {
     return :added_build(named.role)
   }
 
-  :other_build(named.role)
+  :mixed_build(named.role)
 }
 
 fn accounted(build: Build, changes: [Difference]) -> List<Difference> {
@@ -309,15 +316,16 @@ fn accounted(build: Build, changes: [Difference]) -> List<Difference> {
   })
 }
 
-fn Company.model_vote(self, changes: [Difference], own: Set<Software>) -> History? {
+fn Company.model_vote(self, changes: [Difference], own: Set<Software>) -> ModelVote? {
   zooms = products("Zoom 5, Zoom 6, Zoom 2020")
   (approved, found) =
     (zooms.intersection(own), zooms.filter(item => changes.has(software.extra(item))))
   pairs = found.keys().flat_map(extra => approved.map(item => "{extra.name} for {item.name}"))
   involved = changes.count(each => approved.union(found).has(each.software))
   if not pairs.is_empty() and 4 * involved >= 3 * changes.size {
-    if pairs.has("Zoom 5 for Zoom 6") { return :unfinished_upgrade }
-    return if pairs.any(pair => pair.count("2020") == 1) { :other_version } else { :early_upgrade }
+    if pairs.has("Zoom 5 for Zoom 6") { return :heading(:unfinished_upgrade) }
+    is_unordered = pairs.any(pair => pair.count("2020") == 1)
+    return :heading(if is_unordered { :other_version } else { :early_upgrade })
   }
 
   plausible = @builds.filter(build => {
@@ -332,11 +340,11 @@ fn Company.model_vote(self, changes: [Difference], own: Set<Software>) -> Histor
   best = plausible.min_by(
     build => (-accounted(build, changes).size, build.products.size, build.role.lower_ascii())
   )
-  if best is some(build) { return :other_build(build.role) }
+  if best is some(build) { return :build(build.role) }
 
   office = products("Word, Excel, Access")
   is_part = changes.size < 3 and changes.all(each => office.has(each.software))
-  if is_part and own.has_all(office) { :incomplete_suite("Office") } else { none }
+  if is_part and own.has_all(office) { :heading(:incomplete_suite("Office")) } else { none }
 }
 
 test "headings agree with a plain model" (seed: u64) {
