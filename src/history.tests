@@ -5,6 +5,7 @@ import ./exceptions { Exception }
 import ./fleet { Fleet }
 import ./grouping { Member }
 import ./helpers { date, differences, products }
+import ./software { Software }
 import ./suites { Suite }
 import ./survey { Survey }
 
