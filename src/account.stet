@@ -1,7 +1,7 @@
 // The account of one machine: how it differs from its build, and where each difference is filed.
 // Grouping only moves differences within an account, so no mistake there can lose or invent one.
 import time { Date }
-import ./exceptions { Exception, Standing }
+import ./exceptions { Exception }
 import ./routine { Routine, Rule }
 import ./software { Difference, Software, extra, missing }
 
@@ -122,16 +122,23 @@ pub fn Account.set_aside(edit self, edit declared: Routine) {
     }
 
     kind = declared.kind_of(difference, @machine.role, @today) else continue
-    if exceptions.standing(difference, @machine.granted, @today) is :excused(_) { continue }
+    if exceptions.verdict(difference, @machine.granted, @today) is :excused(_) { continue }
     @routine[difference] = kind
   }
 }
+
+// The exceptions' verdict on a difference, unless it's routine.
+pub type Standing = excused(Exception) | routine(kind: Text) | expired(Exception) | unexcused
 
 pub fn Account.standing(self, difference: Difference) -> Standing {
   claim (result is :excused(_)) == @machine.is_excused(difference, @today)
 
   if @routine.get(difference) is some(kind) { return :routine(kind) }
-  exceptions.standing(difference, @machine.granted, @today)
+  match exceptions.verdict(difference, @machine.granted, @today) {
+    :excused(exception) => :excused(exception)
+    :expired(exception) => :expired(exception)
+    :unexcused => :unexcused
+  }
 }
 
 // The differences that aren't in a group, routine or excused.

@@ -6,13 +6,12 @@ import ./software { Difference }
 pub data Exception { allows: Difference, from: Date? = none, until: Date, reason: Text = "" }
 
 // `expired` is as much a fault as `unexcused`, and only adds how the fault came about.
-// Only an account knows that a difference is `routine`.
-pub type Standing = excused(Exception) | routine(kind: Text) | expired(Exception) | unexcused
+pub type Verdict = excused(Exception) | expired(Exception) | unexcused
 
 fn Exception.is_in_force(self, today: Date) -> Bool { (@from else today) <= today <= @until }
 
 // Judges a difference by its machine's exceptions. Of several, it names the one that ends last.
-pub fn standing(difference: Difference, granted: [Exception], today: Date) -> Standing {
+pub fn verdict(difference: Difference, granted: [Exception], today: Date) -> Verdict {
   claim (result is :excused(_)) == any exception in granted {
     exception.allows == difference
       and not (exception.until < today)

@@ -1,6 +1,7 @@
 // Puts software and differences into words for a terminal.
 import unicode
-import ./exceptions { Exception, Standing }
+import ./account { Standing }
+import ./exceptions { Exception }
 import ./software { Change, Difference, Software }
 import ./suites { Suite }
 
