@@ -71,10 +71,10 @@ pub type Routine {
   claim every name, positions in @fitting { @index.are_fitting(positions, Name(name)) }
 
 // Whether the rule fits this difference, that role and that day.
-pub spec fn Rule.covers(self, difference: Difference, role: Str, today: Date) -> Bool {
+pub spec fn Rule.covers(self, difference: Difference, role: Str?, today: Date) -> Bool {
   item = difference.software
   difference.change == :extra
-    and not (@role is some(only) and only != role)
+    and not (@role is some(only) and role != only)
     and not (@until is some(last) and last < today)
     and match @target {
       :product(name) => item.is_recognized and item.name == name
@@ -87,7 +87,7 @@ pub spec fn is_kind(
   found: Text?,
   rules: [Rule],
   difference: Difference,
-  role: Str,
+  role: Str?,
   today: Date,
 ) -> Bool {
   kind = found else return every rule in rules { not rule.covers(difference, role, today) }
@@ -114,7 +114,8 @@ pub fn Routine.new(rules: [Rule]) -> Routine {
 }
 
 // The kind of routine software that this difference is, for that role on that day, if it's any.
-pub fn Routine.kind_of(edit self, difference: Difference, role: Str, today: Date) -> Text? {
+// With no role, only the rules for every role count.
+pub fn Routine.kind_of(edit self, difference: Difference, role: Str?, today: Date) -> Text? {
   claim is_kind(result, @rules, difference, role, today) and identical(@rules, old @rules)
 
   if difference.change == :missing { return none }
@@ -128,7 +129,7 @@ pub fn Routine.kind_of(edit self, difference: Difference, role: Str, today: Date
   positions = @fitting.get_or_insert_by(name, () => @index.fitting(Name(name)))
   prove every at in positions {
     0 <= at < @by_pattern.size and every rule in @by_pattern[at] {
-      @rules.has(rule) and rule.covers(difference, role, today) == rule.is_in_force(role, today)
+      @rules.has(rule) and rule.covers(difference, role, today) == rule.applies(role, today)
     }
   }
 
@@ -141,20 +142,18 @@ pub fn Routine.kind_of(edit self, difference: Difference, role: Str, today: Date
   positions.filter_map(at => first_kind(@by_pattern[at], role, today)).min()
 }
 
-fn first_kind(rules: [Rule], role: Str, today: Date) -> Str? {
+fn first_kind(rules: [Rule], role: Str?, today: Date) -> Str? {
   claim if result is some(kind) {
-    any rule in rules { rule.is_in_force(role, today) and rule.kind == kind }
+    any rule in rules { rule.applies(role, today) and rule.kind == kind }
   }
 
   claim every rule in rules {
-    if rule.is_in_force(role, today) { result is some(kind) and kind <= rule.kind }
+    if rule.applies(role, today) { result is some(kind) and kind <= rule.kind }
   }
 
-  rules
-    .filter_map(rule => if rule.is_in_force(role, today) { some(rule.kind[..]) } else { none })
-    .min()
+  rules.filter_map(rule => if rule.applies(role, today) { some(rule.kind[..]) } else { none }).min()
 }
 
-fn Rule.is_in_force(self, role: Str, today: Date) -> Bool {
-  (@role is none or @role == role) and today <= (@until else today)
-}
+fn Rule.applies(self, role: Str?, today: Date) -> Bool { @is_for(role) and @is_in_force(today) }
+fn Rule.is_for(self, role: Str?) -> Bool { @role is none or @role == role }
+fn Rule.is_in_force(self, today: Date) -> Bool { today <= (@until else today) }

@@ -5,7 +5,7 @@ fn routine_of(rows: Str) -> Routine {
   Routine(read_rules(csv("routine", "kind,role,product,name,until\n{rows}"), defined))
 }
 
-fn Routine.ask(edit self, asked: Difference, role: Str = "Lab", on: Str = "2027-01-07") -> Text? {
+fn Routine.ask(edit self, asked: Difference, role: Str? = "Lab", on: Str = "2027-01-07") -> Text? {
   @kind_of(asked, role, date(on))
 }
 
@@ -28,6 +28,12 @@ test "a row counts for its role, through its last day" {
   expect routine.ask(difference("+Word"), "Lab", each("1999-12-31", "2027-01-07")) == "Tools"
   expect routine.ask(difference("+Word"), "Lab", each("2027-01-08", "9999-01-01")) is none
   expect routine.ask(difference("+Word"), "Sales") is none
+}
+
+test "with no role, only the rows for every role count" {
+  var routine = routine_of("Drivers,Lab,,* Driver,\nTools,,,HP *,")
+  expect routine.ask(unrecognized("HP Driver"), none) == "Tools"
+  expect routine.ask(unrecognized("Dell Driver"), none) is none
 }
 
 test "of the kinds in force, the first by character code wins, whatever the rows' tags" {
