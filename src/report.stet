@@ -4,8 +4,8 @@ import ./account { Account }
 import ./grouping { Group }
 import ./history
 import ./policy { Policy }
-import ./routine { Routine }
-import ./software { Difference, Software }
+import ./routine_summary { RoutineSummary, Tally }
+import ./software { Difference }
 import ./suites { Suite }
 import ./survey { Survey }
 import ./wording { difference_lines, name_lines, software_lines }
@@ -22,12 +22,12 @@ pub fn whole_fleet(found: Survey, defined: Policy) -> Text {
   unusual_lines = unusual.flat_map(each => machine_lines(each, each.unexplained(), known))
   excused_lines = found.accounts.flat_map(each => machine_lines(each, excused(each), known))
   skipped_lines = found.skipped.map(each => "{each.name}: {each.gap.reason()}")
-  kinds = tally_routine(found.accounts)
+  routine = RoutineSummary(found)
   paragraphs.push(section("Unusual machines", unusual_lines))
   paragraphs.push(section("Excused by exceptions", excused_lines))
-  paragraphs.push(section("Unrecognized products", unrecognized_lines(found, kinds)))
+  paragraphs.push(section("Unrecognized products", unrecognized_lines(found, routine)))
   paragraphs.push(section("Not compared", skipped_lines))
-  paragraphs.push(section("Routine software", routine_lines(kinds)))
+  paragraphs.push(section("Routine software", routine_lines(routine.kinds)))
   page(paragraphs)
 }
 
@@ -173,52 +173,14 @@ fn remarked_lines(subject: Account, differences: [Difference], known: [Suite]) -
   lines
 }
 
-fn unrecognized_lines(found: Survey, kinds: Map<Text, Tally>) -> List<Text> {
-  left_out = wholly_routine(found, kinds)
-  names = found.unrecognized.keys().filter(name => not left_out.has(name)).sorted()
+fn unrecognized_lines(found: Survey, routine: RoutineSummary) -> List<Text> {
+  names = found.unrecognized.keys().filter(name => not routine.wholly_routine.has(name)).sorted()
   names.sorted_by(name => -found.unrecognized[name].machines.size).map(name => {
     seen = found.unrecognized[name]
     line = "\"{name}\" {on_machines(seen.machines.size)}"
     if seen.versions.is_empty() { return line }
     "{line}, version {seen.versions.keys().sorted().join(", ")}"
   })
-}
-
-// On how many machines one kind of software is routine, and each item of that kind.
-data Tally { machines: Int = 0, items: Map<Software, Int> = Map() }
-
-fn tally_routine(accounts: [Account]) -> Map<Text, Tally> {
-  var kinds = Map<Text, Tally>()
-  for subject in accounts {
-    var counted = Set<Text>()
-    for difference, kind in subject.routine {
-      edit tally = kinds.get_or_insert(kind, Tally {})
-      if counted.add(kind) { tally.machines += 1 }
-      tally.items.increment(difference.software)
-    }
-  }
-
-  kinds
-}
-
-// The names that "Routine software" shows, and that a row in force fits on every machine that has
-// them. For a machine that isn't compared, that has to be a row with a blank role.
-fn wholly_routine(found: Survey, kinds: Map<Text, Tally>) -> Set<Text> {
-  var counts = Map<Text, Int>()  // A name's kind can differ from role to role.
-  for _, tally in kinds {
-    for item, count in tally.items {
-      if not item.is_recognized { counts.get_or_insert(item.name, 0) += count }
-    }
-  }
-
-  var for_any_role = Routine(found.rules.filter(rule => rule.role is none))
-  counts.retain((name, count) => {
-    extra = software.extra(software.unrecognized(name))
-    count == found.unrecognized[name].machines.size
-      or for_any_role.kind_of(extra, "", found.today) is not none
-  })
-
-  Set.of(counts.keys())
 }
 
 fn routine_lines(kinds: Map<Text, Tally>) -> List<Text> {

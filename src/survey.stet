@@ -9,11 +9,12 @@ import ./software { Difference }
 // A group's members are positions in `accounts`. Its number is its own position plus one.
 pub type Survey {
   pub readonly today: Date,
-  pub readonly rules: List<Rule>,
   pub readonly accounts: List<Account>,
   pub readonly groups: List<Group>,
   pub readonly skipped: List<Skipped>,
   pub readonly unrecognized: Map<Text, Sightings>,
+  // Those of the unrecognized names that a row in force with a blank role fits.
+  pub readonly routine_for_any_role: Set<Text>,
 }
   // The plain report prints the groups, but it's the accounts that add up to the inventories. So
   // the two have to agree on which differences are in which group.
@@ -68,7 +69,10 @@ pub fn Survey.new(
   claim every group in result.groups { group.may_stay() }
 
   Fleet { machines, skipped, unrecognized } = take given
-  var accounts = open_accounts(machines, today, rules)
+  var declared = Routine(rules)
+  var accounts = open_accounts(machines, today, edit declared)
+  routine_for_any_role = fitting_any_role(unrecognized, today, declared)
+
   spec opened = accounts
   unexplained = accounts.map(each => each.unexplained())
   groups = grouping.find(unexplained, min_machines)
@@ -93,20 +97,24 @@ pub fn Survey.new(
     open_is_left(difference, accounts, unexplained, groups)
   }
 
-  Survey { today, rules, accounts, groups, skipped, unrecognized }
+  Survey { today, accounts, groups, skipped, unrecognized, routine_for_any_role }
 }
 
-fn open_accounts(take machines: List<Machine>, today: Date, rules: [Rule]) -> List<Account> {
+fn open_accounts(
+  take machines: List<Machine>,
+  today: Date,
+  edit declared: Routine,
+) -> List<Account> {
   claim result.size == old machines.size
   claim every at, machine in old machines {
     identical(result[at].machine, machine) and result[at].today == today
   }
 
-  claim every each in result { each.grouped.is_empty() and each.follows(rules) }
+  claim every each in result { each.grouped.is_empty() and each.follows(old declared.rules) }
 
-  var accounts = List<Account>(), declared = Routine(rules)
+  var accounts = List<Account>()
   for machine in take machines {
-    invariant identical(declared.rules, rules)
+    invariant identical(declared.rules, old declared.rules)
 
     var opened = Account(machine, today)
     opened.set_aside(edit declared)
@@ -114,6 +122,20 @@ fn open_accounts(take machines: List<Machine>, today: Date, rules: [Rule]) -> Li
   }
 
   accounts
+}
+
+fn fitting_any_role(
+  unrecognized: Map<Text, Sightings>,
+  today: Date,
+  take declared: Routine,
+) -> Set<Text> {
+  var fitting = Set<Text>()
+  for name, _ in unrecognized {
+    extra = software.extra(software.unrecognized(name))
+    if declared.kind_of(extra, none, today) is not none { fitting.add(name) }
+  }
+
+  fitting
 }
 
 // Counting the accounts that leave a difference open finds no more than the search left with it.
