@@ -1,0 +1,203 @@
+// Keeps track of what the groups so far explain, and what they leave open.
+part of grouping
+
+// A position in `Search.differences`.
+type DifferenceId = Int
+
+// `open` and `holders` are two views of what no group explains yet: by machine, and by difference.
+type Search {
+  differences: List<Difference>,
+  open: List<List<DifferenceId>>,
+  holders: List<List<Int>>,
+  groups: List<Group> = [],
+  min_machines: MinMachines,
+  given: ProofOnly<List<Set<Difference>>>,  // Each machine's differences at the start.
+}
+  claim is_within(@open, @differences, @given)
+  claim every group in @groups { group.is_drawn_from(@given) }
+  // Every difference has an id, and only a group takes it out of the two views.
+  claim every had in @given {
+    every difference in had { @differences.has(difference) }
+  }
+  claim @holders.size == @differences.size and every id, difference in @differences {
+    every machine, ids in @open {
+      if is_left(machine, difference, @given, @groups) { ids.has(id) and @holders[id].has(machine) }
+    }
+  }
+
+fn Search.new(machines: [Set<Difference>], min_machines: MinMachines) -> Search {
+  claim identical(result.given, machines)
+
+  var holders_of = Map<Difference, List<Int>>()
+  for machine, differences in machines {
+    invariant every key, holding in holders_of { all_have(holding, key, machines) }
+    invariant every done in 0..machine {
+      every key in machines[done] { holders_of.get(key) is some(holding) and holding.has(done) }
+    }
+
+    for difference in differences { holders_of.get_or_insert(difference, []).push(machine) }
+  }
+
+  // Ids follow the names, so that no tie is settled by the order of the input.
+  differences = software.in_order(holders_of.keys())
+  prove every key, _ in holders_of { differences.has(key) }
+  holders = differences.map(difference => holders_of[difference])
+  var open = List.filled(machines.size, List<DifferenceId>())
+  for id, holding in holders {
+    invariant is_within(open, differences, machines)
+    invariant every done in 0..id {
+      every machine in holders[done] { 0 <= machine < open.size and open[machine].has(done) }
+    }
+
+    prove all_have(holding, differences[id], machines)
+    for machine in holding { open[machine].push(id) }
+  }
+
+  Search { differences, open, holders, min_machines, given: proof_only(machines) }
+}
+
+// Makes a group of each seed that's open on at least `needed` machines.
+fn Search.take_out_lone(edit self, seeds: [DifferenceId], needed: MinMachines) {
+  claim identical(@given, old @given) and @holders.size == old @holders.size
+  claim every seed in seeds { @holders.get(seed) is some(left) and left.size < needed }
+  claim adds_groups(old @groups, @groups, needed)
+
+  for seed in seeds {
+    if @holders[seed].size < needed { continue }
+    @take_out(Candidate { ids: [seed], machines: @holders[seed] })
+  }
+}
+
+fn Search.take_out(edit self, found: Candidate) {
+  claim adds_groups(old @groups, @groups, found.machines.size)
+  claim identical(@given, old @given) and @holders.size == old @holders.size
+  claim every id, had in old @holders { @holders[id].size <= had.size }
+  claim every id in found.ids {
+    every machine in @holders[id] {
+      (old @holders)[id].has(machine) and not found.machines.has(machine)
+    }
+  }
+
+  ids = Set.of(found.ids)
+  var members = List<Member>()
+  for at, machine in found.machines {
+    invariant every each, had in old @open {
+      every id in had {
+        if ids.has(id) and found.machines[..at].has(each) {
+          any member in members {
+            member.machine == each and member.shares.has(@differences[id])
+          }
+        } else {
+          @open[each].has(id)
+        }
+      }
+    }
+
+    invariant every member in members {
+      0 <= member.machine < @given.size and every difference in member.shares {
+        @given[member.machine].has(difference)
+          and any id in found.ids { @differences.get(id) == difference }
+      }
+    }
+
+    shares = @open[machine].filter(id => ids.has(id)).map(id => @differences[id])
+    members.push(Member { machine, shares })
+    @open[machine].retain(id => not ids.has(id))
+  }
+
+  machines = Set.of(found.machines)
+  for at, id in found.ids {
+    invariant @holders.size == old @holders.size and every each, had in old @holders {
+      @holders[each].size <= had.size and every machine: Int {
+        @holders[each].has(machine)
+          == (had.has(machine) and not (found.ids[..at].has(each) and machines.has(machine)))
+      }
+    }
+
+    @holders[id].retain(machine => not machines.has(machine))
+  }
+
+  @groups.push(Group { differences: found.ids.map(id => @differences[id]), members })
+}
+
+// Drops the suspect groups. If that leaves a name common again, it becomes a group of its own.
+// Nothing else can be grouped afterward, since `open`'s lists are left out of order.
+fn Search.drop_suspects(edit self, seeds: [DifferenceId]) {
+  claim identical(@given, old @given) and @holders.size == old @holders.size
+  claim every seed in seeds {
+    @holders.get(seed) is some(left) and left.size < max(common, old @min_machines)
+  }
+
+  // Every other group stays just as it was, and no small one is added.
+  claim adds_groups((old @groups).filter(group => group.may_stay()), @groups, 25)
+
+  freed = held_by_suspects(@groups)
+  prove every key: Difference, machine: Int {
+    if lists(freed, key, machine) { 0 <= machine < @given.size and @given[machine].has(key) }
+  }
+
+  for id, difference in @differences {
+    invariant every each, named in @differences {
+      every machine, ids in @open {
+        if is_left(machine, named, @given, @groups)
+            or (each < id and lists(freed, named, machine)) {
+          ids.has(each) and @holders[each].has(machine)
+        }
+      }
+    }
+
+    holding = freed.get(difference) else continue
+    spec before = @open
+    for count, machine in holding {
+      invariant @open.size == before.size and every at, had in before {
+        every each: Int {
+          @open[at].has(each) == (had.has(each) or (each == id and holding[..count].has(at)))
+        }
+      }
+
+      @open[machine].push(id)
+    }
+
+    @holders[id].extend(holding)
+    @holders[id].sort()
+  }
+
+  @groups.retain(group => not group.is_suspect())
+  @take_out_lone(seeds, max(common, @min_machines))
+}
+
+// The machines on which a suspect group explains each difference.
+fn held_by_suspects(groups: [Group]) -> Map<Difference, List<Int>> {
+  claim every key: Difference, machine: Int {
+    lists(result, key, machine)
+      == any group in groups { not group.may_stay() and group.explains(machine, key) }
+  }
+
+  var held = Map<Difference, List<Int>>()
+  for group in groups {
+    if group.is_suspect() { add_shares(edit held, group.members) }
+  }
+
+  held
+}
+
+fn add_shares(edit held: Map<Difference, List<Int>>, members: [Member]) {
+  claim every key: Difference, machine: Int {
+    lists(held, key, machine)
+      == (lists(old held, key, machine)
+        or any member in members { member.machine == machine and member.shares.has(key) })
+  }
+
+  for at, member in members {
+    for count, difference in member.shares {
+      invariant every key: Difference, machine: Int {
+        lists(held, key, machine)
+          == (lists(old held, key, machine)
+            or (member.machine == machine and member.shares[..count].has(key))
+            or any done in members[..at] { done.machine == machine and done.shares.has(key) })
+      }
+
+      held.get_or_insert(difference, []).push(member.machine)
+    }
+  }
+}

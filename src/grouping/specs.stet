@@ -1,0 +1,80 @@
+// The terms that the claims about grouping use, and a lemma. Nothing here runs.
+part of grouping
+
+// Whether this group has ten machines, or a cataloged product among its differences.
+pub spec fn Group.may_stay(self) -> Bool {
+  @members.size >= 10 or any difference in @differences { difference.software.is_recognized }
+}
+
+// Whether this group accounts for that difference of that machine.
+pub spec fn Group.explains(self, machine: Int, difference: Difference) -> Bool {
+  any member in @members { member.machine == machine and member.shares.has(difference) }
+}
+
+// The machines that have this difference, and no group to explain it.
+pub spec fn left_with(
+  difference: Difference,
+  machines: [Set<Difference>],
+  groups: [Group],
+) -> [Int] {
+  range_list(0, machines.size).filter(machine => is_left(machine, difference, machines, groups))
+}
+
+pub spec fn is_left(
+  machine: Int,
+  difference: Difference,
+  machines: [Set<Difference>],
+  groups: [Group],
+) -> Bool {
+  0 <= machine < machines.size
+    and machines[machine].has(difference)
+    and every group in groups { not group.explains(machine, difference) }
+}
+
+// Whether each member's shares are differences of its machine, and of this group.
+pub spec fn Group.is_drawn_from(self, machines: [Set<Difference>]) -> Bool {
+  every member in @members {
+    0 <= member.machine < machines.size and every difference in member.shares {
+      machines[member.machine].has(difference) and @differences.has(difference)
+    }
+  }
+}
+
+// Whether each machine really has the differences that are open for it.
+spec fn is_within(
+  open: [List<DifferenceId>],
+  differences: [Difference],
+  given: [Set<Difference>],
+) -> Bool {
+  open.size == given.size and every machine, ids in open {
+    every id in ids {
+      0 <= id < differences.size and given[machine].has(differences[id])
+    }
+  }
+}
+
+spec fn all_have(holding: [Int], difference: Difference, given: [Set<Difference>]) -> Bool {
+  every machine in holding { 0 <= machine < given.size and given[machine].has(difference) }
+}
+
+// A difference is left on no more machines than it has holders.
+proof fn few_are_left(search: Search, difference: Difference, limit: Int) {
+  require limit > 0, every holding in search.holders { holding.size < limit }
+  claim left_with(difference, search.given, search.groups).size < limit
+
+  left = left_with(difference, search.given, search.groups)
+  if search.differences.find(difference) is some(id) {
+    pigeonhole(left, machine => machine, search.holders[id])
+  }
+}
+
+// Whether the groups are as they were, but for new ones at the end with at least `needed` machines.
+spec fn adds_groups(before: [Group], after: [Group], needed: Int) -> Bool {
+  before.size <= after.size and every at, group in after {
+    if at < before.size { group == before[at] } else { group.members.size >= needed }
+  }
+}
+
+spec fn lists(held: Map<Difference, List<Int>>, difference: Difference, machine: Int) -> Bool {
+  held.get(difference) is some(holding) and holding.has(machine)
+}
