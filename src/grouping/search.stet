@@ -14,6 +14,8 @@ type Search {
   given: ProofOnly<List<Set<Difference>>>,  // Each machine's differences at the start.
 }
   claim is_within(@open, @differences, @given)
+  // So machines that have the same differences open have equal lists.
+  claim every ids in @open { ids.is_sorted() }
   claim every group in @groups { group.is_drawn_from(@given) }
   // Every difference has an id, and only a group takes it out of the two views.
   claim every had in @given {
@@ -26,7 +28,7 @@ type Search {
   }
 
 fn Search.new(machines: [Set<Difference>], min_machines: MinMachines) -> Search {
-  claim identical(result.given, machines)
+  claim identical(result.given, machines) and result.min_machines == min_machines
 
   var holders_of = Map<Difference, List<Int>>()
   for machine, differences in machines {
@@ -45,6 +47,10 @@ fn Search.new(machines: [Set<Difference>], min_machines: MinMachines) -> Search 
   var open = List.filled(machines.size, List<DifferenceId>())
   for id, holding in holders {
     invariant is_within(open, differences, machines)
+    invariant every ids in open {
+      ids.is_sorted() and every each in ids { each <= id }
+    }
+
     invariant every done in 0..id {
       every machine in holders[done] { 0 <= machine < open.size and open[machine].has(done) }
     }
@@ -56,21 +62,10 @@ fn Search.new(machines: [Set<Difference>], min_machines: MinMachines) -> Search 
   Search { differences, open, holders, min_machines, given: proof_only(machines) }
 }
 
-// Makes a group of each seed that's open on at least `needed` machines.
-fn Search.take_out_lone(edit self, seeds: [DifferenceId], needed: MinMachines) {
-  claim identical(@given, old @given) and @holders.size == old @holders.size
-  claim every seed in seeds { @holders.get(seed) is some(left) and left.size < needed }
-  claim adds_groups(old @groups, @groups, needed)
-
-  for seed in seeds {
-    if @holders[seed].size < needed { continue }
-    @take_out(Candidate { ids: [seed], machines: @holders[seed] })
-  }
-}
-
+// Makes a group of the candidate, whose differences are then no longer open on its machines.
 fn Search.take_out(edit self, found: Candidate) {
   claim adds_groups(old @groups, @groups, found.machines.size)
-  claim identical(@given, old @given) and @holders.size == old @holders.size
+  claim @continues(old self)
   claim every id, had in old @holders { @holders[id].size <= had.size }
   claim every id in found.ids {
     every machine in @holders[id] {
@@ -120,20 +115,17 @@ fn Search.take_out(edit self, found: Candidate) {
   @groups.push(Group { differences: found.ids.map(id => @differences[id]), members })
 }
 
-// Drops the suspect groups. If that leaves a name common again, it becomes a group of its own.
-// Nothing else can be grouped afterward, since `open`'s lists are left out of order.
-fn Search.drop_suspects(edit self, seeds: [DifferenceId]) {
-  claim identical(@given, old @given) and @holders.size == old @holders.size
-  claim every seed in seeds {
-    @holders.get(seed) is some(left) and left.size < max(common, old @min_machines)
+// Opens each of these differences again on its machines, so that their groups can be dropped.
+fn Search.reopen(edit self, freed: Map<Difference, List<Int>>) {
+  proved require every key: Difference, machine: Int {
+    if lists(freed, key, machine) { 0 <= machine < @given.size and @given[machine].has(key) }
   }
 
-  // Every other group stays just as it was, and no small one is added.
-  claim adds_groups((old @groups).filter(group => group.may_stay()), @groups, 25)
-
-  freed = held_by_suspects(@groups)
-  prove every key: Difference, machine: Int {
-    if lists(freed, key, machine) { 0 <= machine < @given.size and @given[machine].has(key) }
+  claim @continues(old self) and identical(@groups, old @groups)
+  claim every id, named in @differences {
+    every machine, ids in @open {
+      if lists(freed, named, machine) { ids.has(id) and @holders[id].has(machine) }
+    }
   }
 
   for id, difference in @differences {
@@ -162,12 +154,11 @@ fn Search.drop_suspects(edit self, seeds: [DifferenceId]) {
     @holders[id].sort()
   }
 
-  @groups.retain(group => not group.is_suspect())
-  @take_out_lone(seeds, max(common, @min_machines))
+  for edit ids in @open { ids.sort() }
 }
 
-// The machines on which a suspect group explains each difference.
-fn held_by_suspects(groups: [Group]) -> Map<Difference, List<Int>> {
+// The machines on which a small group of unrecognized names explains each difference.
+fn held_by_small_unrecognized(groups: [Group]) -> Map<Difference, List<Int>> {
   claim every key: Difference, machine: Int {
     lists(result, key, machine)
       == any group in groups { not group.may_stay() and group.explains(machine, key) }
@@ -175,7 +166,7 @@ fn held_by_suspects(groups: [Group]) -> Map<Difference, List<Int>> {
 
   var held = Map<Difference, List<Int>>()
   for group in groups {
-    if group.is_suspect() { add_shares(edit held, group.members) }
+    if group.is_small_and_unrecognized() { add_shares(edit held, group.members) }
   }
 
   held

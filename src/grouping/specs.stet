@@ -40,6 +40,13 @@ pub spec fn Group.is_drawn_from(self, machines: [Set<Difference>]) -> Bool {
   }
 }
 
+// Whether this is a later state of the same search.
+spec fn Search.continues(self, earlier: Search) -> Bool {
+  identical(@given, earlier.given)
+    and @holders.size == earlier.holders.size
+    and @min_machines == earlier.min_machines
+}
+
 // Whether each machine really has the differences that are open for it.
 spec fn is_within(
   open: [List<DifferenceId>],
