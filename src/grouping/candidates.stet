@@ -1,10 +1,11 @@
-// Proposes the sets that could become groups. Nothing here changes the search, and no claim depends
-// on what it proposes.
+// Proposes the sets that could become groups. Nothing here changes the search. The claims hold
+// whatever it proposes, so only tests check that it proposes well.
 part of grouping
 
 // Both lists are sorted.
 data Candidate { ids: List<DifferenceId>, machines: List<Int> }
 
+// The set of the seed and its companions that shortens the report most, if any makes a group.
 fn Search.best_around(self, seed: DifferenceId) -> Candidate? {
   with_seed = @holders[seed].size
   if with_seed < @min_machines { return none }
@@ -40,16 +41,32 @@ fn Search.repeated_leftovers(self) -> List<List<DifferenceId>> {
 // How many machines there are, and how many have the seed, another difference, or both.
 data Overlap { fleet: Int, with_seed: Int, with_other: Int, with_both: Int }
 
-// Whether the two differences seem to have one cause, and don't just happen to meet.
+// Whether the two differences seem to have one cause, and don't just happen to meet. Each test
+// rules out one kind of chance. The figures themselves are a matter of judgment.
 fn Overlap.is_telling(self) -> Bool {
-  with_either = @with_seed + @with_other - @with_both
-  nearly_coincide = 10 * @with_both >= 9 * with_either
-  usually_follows = is_majority(@with_both, @with_seed)
-  is_fair_share = 10 * @with_both >= @with_other
-  is_twice_as_likely =
-    @with_both * (@fleet - @with_seed) > 2 * (@with_other - @with_both) * @with_seed
+  @nearly_coincides() or (@usually_follows() and @is_fair_share() and @is_twice_as_likely())
+}
 
-  nearly_coincide or (usually_follows and is_fair_share and is_twice_as_likely)
+// Nine in ten of the machines that have either have both, which leaves room for a few stragglers.
+// That's enough by itself, since a history that reached nearly the whole fleet leaves too few other
+// machines for `is_twice_as_likely` to compare with.
+fn Overlap.nearly_coincides(self) -> Bool {
+  10 * @with_both >= 9 * (@with_seed + @with_other - @with_both)
+}
+
+// Most of the seed's machines have the other. A group only keeps a difference that most of its
+// machines have, so there's no use in proposing a rarer one.
+fn Overlap.usually_follows(self) -> Bool { is_majority(@with_both, @with_seed) }
+
+// At least a tenth of the other's machines have the seed. A rare seed's few machines can all have a
+// far commoner difference by chance. Asking for only a tenth lets one difference, such as a missing
+// new version, be part of several histories.
+fn Overlap.is_fair_share(self) -> Bool { 10 * @with_both >= @with_other }
+
+// The other is more than twice as likely on a machine with the seed as on one without it. A
+// difference that's almost everywhere follows every seed, and says nothing about this one.
+fn Overlap.is_twice_as_likely(self) -> Bool {
+  @with_both * (@fleet - @with_seed) > 2 * (@with_other - @with_both) * @with_seed
 }
 
 // Shrinks a set until every member has three quarters of it, and each of its differences is on most
@@ -85,6 +102,7 @@ fn tally(lists: [List<Int>], chosen: [Int]) -> Map<Int, Int> {
   counts
 }
 
+// The numbers that were counted at least `needed` times, in order.
 fn reaching(counts: Map<Int, Int>, needed: Int) -> List<Int> {
   counts.filter((_, count) => count >= needed).keys().sorted()
 }
