@@ -51,6 +51,11 @@ test "a difference that's almost everywhere isn't drawn into another history" {
   expect outline([(18, "abz"), (2, "ab"), (72, "z"), (8, "")]) == ["z 90", "ab 20"]
 }
 
+test "a rare difference only draws in a commoner one if it's on a tenth of that one's machines" {
+  expect outline([(4, "az"), (36, "z"), (960, "")]) == ["z 36", "az 4"]
+  expect outline([(4, "az"), (37, "z"), (959, "")]) == ["z 41"]
+}
+
 test "a machine with three quarters of a group joins it, for just what it has" {
   [group] = find(fleet([(8, "abcd"), (1, "abd"), (1, "ab"), (20, "")]), 3) else panic("one group")
   expect letters_of(group.differences) == "abcd"
