@@ -46,11 +46,7 @@ fn Search.new(machines: [Set<Difference>], min_machines: MinMachines) -> Search 
   holders = differences.map(difference => holders_of[difference])
   var open = List.filled(machines.size, List<DifferenceId>())
   for id, holding in holders {
-    invariant is_within(open, differences, machines)
-    invariant every ids in open {
-      ids.is_sorted() and every each in ids { each <= id }
-    }
-
+    invariant is_within(open, differences, machines) and are_sorted_through(open, id)
     invariant every done in 0..id {
       every machine in holders[done] { 0 <= machine < open.size and open[machine].has(done) }
     }
@@ -76,24 +72,8 @@ fn Search.take_out(edit self, found: Candidate) {
   ids = Set.of(found.ids)
   var members = List<Member>()
   for at, machine in found.machines {
-    invariant every each, had in old @open {
-      every id in had {
-        if ids.has(id) and found.machines[..at].has(each) {
-          any member in members {
-            member.machine == each and member.shares.has(@differences[id])
-          }
-        } else {
-          @open[each].has(id)
-        }
-      }
-    }
-
-    invariant every member in members {
-      0 <= member.machine < @given.size and every difference in member.shares {
-        @given[member.machine].has(difference)
-          and any id in found.ids { @differences.get(id) == difference }
-      }
-    }
+    invariant moves_to_members(old @open, @open, ids, found.machines[..at], members, @differences)
+    invariant share_only(members, found.ids, @differences, @given)
 
     shares = @open[machine].filter(id => ids.has(id)).map(id => @differences[id])
     members.push(Member { machine, shares })
@@ -102,12 +82,7 @@ fn Search.take_out(edit self, found: Candidate) {
 
   machines = Set.of(found.machines)
   for at, id in found.ids {
-    invariant @holders.size == old @holders.size and every each, had in old @holders {
-      @holders[each].size <= had.size and every machine: Int {
-        @holders[each].has(machine)
-          == (had.has(machine) and not (found.ids[..at].has(each) and machines.has(machine)))
-      }
-    }
+    invariant removes_holders(old @holders, @holders, found.ids[..at], machines)
 
     @holders[id].retain(machine => not machines.has(machine))
   }
@@ -141,11 +116,7 @@ fn Search.reopen(edit self, freed: Map<Difference, List<Int>>) {
     holding = freed.get(difference) else continue
     spec before = @open
     for count, machine in holding {
-      invariant @open.size == before.size and every at, had in before {
-        every each: Int {
-          @open[at].has(each) == (had.has(each) or (each == id and holding[..count].has(at)))
-        }
-      }
+      invariant opens_id(before, @open, id, holding[..count])
 
       @open[machine].push(id)
     }

@@ -82,6 +82,80 @@ spec fn adds_groups(before: [Group], after: [Group], needed: Int) -> Bool {
   }
 }
 
+spec fn are_sorted_through(open: [List<DifferenceId>], last: DifferenceId) -> Bool {
+  every ids in open {
+    ids.is_sorted() and every id in ids { id <= last }
+  }
+}
+
+// Whether all that was open still is, but that these machines' members now share those ids.
+spec fn moves_to_members(
+  before: [List<DifferenceId>],
+  after: [List<DifferenceId>],
+  ids: Set<DifferenceId>,
+  machines: [Int],
+  members: [Member],
+  differences: [Difference],
+) -> Bool {
+  after.size == before.size and every machine, had in before {
+    every id in had {
+      if ids.has(id) and machines.has(machine) {
+        any member in members {
+          member.machine == machine
+            and differences.get(id) is some(named)
+            and member.shares.has(named)
+        }
+      } else {
+        after[machine].has(id)
+      }
+    }
+  }
+}
+
+// Whether each member's shares are differences that its machine has, and that have one of these
+// ids.
+spec fn share_only(
+  members: [Member],
+  ids: [DifferenceId],
+  differences: [Difference],
+  given: [Set<Difference>],
+) -> Bool {
+  every member in members {
+    0 <= member.machine < given.size and every difference in member.shares {
+      given[member.machine].has(difference) and any id in ids { differences.get(id) == difference }
+    }
+  }
+}
+
+// Whether the holders are as they were, but that these ids have lost those machines.
+spec fn removes_holders(
+  before: [List<Int>],
+  after: [List<Int>],
+  ids: [DifferenceId],
+  machines: Set<Int>,
+) -> Bool {
+  after.size == before.size and every id, had in before {
+    after[id].size <= had.size and every machine: Int {
+      after[id].has(machine) == (had.has(machine) and not (ids.has(id) and machines.has(machine)))
+    }
+  }
+}
+
+// Whether just the same is open as before, and also this id on those machines.
+spec fn opens_id(
+  before: [List<DifferenceId>],
+  after: [List<DifferenceId>],
+  id: DifferenceId,
+  machines: [Int],
+) -> Bool {
+  after.size == before.size and every machine, had in before {
+    every each: Int {
+      after[machine].has(each) == (had.has(each) or (each == id and machines.has(machine)))
+    }
+  }
+}
+
+// Whether that machine is listed under this difference.
 spec fn lists(held: Map<Difference, List<Int>>, difference: Difference, machine: Int) -> Bool {
   held.get(difference) is some(holding) and holding.has(machine)
 }
