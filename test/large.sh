@@ -1,9 +1,12 @@
 #!/bin/sh
 # Plants five histories in a large, noisy fleet, and checks that $PROGRAM reports just those.
-# Set MACHINES to time another size.
+#
+# The size is part of the test. Each installation is missed once in 2,000 times, so a product that
+# all should have is missing by chance from about 10 of these 20,000 machines. In a much larger
+# fleet that reaches 25, and each such product rightly makes a group of its own.
 set -eu
 
-awk -v machines="${MACHINES:-20000}" '
+awk -v machines=20000 '
   # Every awk has its own rand(), so this keeps the data the same everywhere.
   function below(n) { seed = (seed * 48271) % 2147483647; return seed % n }
   function approve(role, product) { print "Role " role "," product > "builds.csv" }
