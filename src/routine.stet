@@ -71,10 +71,10 @@ pub type Routine {
   claim every name, positions in @fitting { @index.are_fitting(positions, Name(name)) }
 
 // Whether the rule fits this difference, that role and that day.
-pub spec fn Rule.covers(self, difference: Difference, role: Str?, today: Date) -> Bool {
+pub spec fn Rule.covers(self, difference: Difference, role: Str, today: Date) -> Bool {
   item = difference.software
   difference.change == :extra
-    and not (@role is some(only) and role != only)
+    and not (@role is some(only) and only != role)
     and not (@until is some(last) and last < today)
     and match @target {
       :product(name) => item.is_recognized and item.name == name
@@ -87,7 +87,7 @@ pub spec fn is_kind(
   found: Text?,
   rules: [Rule],
   difference: Difference,
-  role: Str?,
+  role: Str,
   today: Date,
 ) -> Bool {
   kind = found else return every rule in rules { not rule.covers(difference, role, today) }
@@ -114,8 +114,7 @@ pub fn Routine.new(rules: [Rule]) -> Routine {
 }
 
 // The kind of routine software that this difference is, for that role on that day, if it's any.
-// With no role, only the rules for every role count.
-pub fn Routine.kind_of(edit self, difference: Difference, role: Str?, today: Date) -> Text? {
+pub fn Routine.kind_of(edit self, difference: Difference, role: Str, today: Date) -> Text? {
   claim is_kind(result, @rules, difference, role, today) and identical(@rules, old @rules)
 
   if difference.change == :missing { return none }
@@ -142,7 +141,13 @@ pub fn Routine.kind_of(edit self, difference: Difference, role: Str?, today: Dat
   positions.filter_map(at => first_kind(@by_pattern[at], role, today)).min()
 }
 
-fn first_kind(rules: [Rule], role: Str?, today: Date) -> Str? {
+// Whether a rule with a blank role fits this unrecognized name on that day.
+pub fn Routine.fits_every_role(self, name: Str, today: Date) -> Bool {
+  positions = @fitting.get(name) else @index.fitting(Name(name))
+  positions.any(at => @by_pattern[at].any(rule => rule.role is none and rule.is_in_force(today)))
+}
+
+fn first_kind(rules: [Rule], role: Str, today: Date) -> Str? {
   claim if result is some(kind) {
     any rule in rules { rule.applies(role, today) and rule.kind == kind }
   }
@@ -154,6 +159,6 @@ fn first_kind(rules: [Rule], role: Str?, today: Date) -> Str? {
   rules.filter_map(rule => if rule.applies(role, today) { some(rule.kind[..]) } else { none }).min()
 }
 
-fn Rule.applies(self, role: Str?, today: Date) -> Bool { @is_for(role) and @is_in_force(today) }
-fn Rule.is_for(self, role: Str?) -> Bool { @role is none or @role == role }
+fn Rule.applies(self, role: Str, today: Date) -> Bool { @is_for(role) and @is_in_force(today) }
+fn Rule.is_for(self, role: Str) -> Bool { @role is none or @role == role }
 fn Rule.is_in_force(self, today: Date) -> Bool { today <= (@until else today) }

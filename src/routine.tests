@@ -5,7 +5,7 @@ fn routine_of(rows: Str) -> Routine {
   Routine(read_rules(csv("routine", "kind,role,product,name,until\n{rows}"), defined))
 }
 
-fn Routine.ask(edit self, asked: Difference, role: Str? = "Lab", on: Str = "2027-01-07") -> Text? {
+fn Routine.ask(edit self, asked: Difference, role: Str = "Lab", on: Str = "2027-01-07") -> Text? {
   @kind_of(asked, role, date(on))
 }
 
@@ -30,10 +30,14 @@ test "a row counts for its role, through its last day" {
   expect routine.ask(difference("+Word"), "Sales") is none
 }
 
-test "with no role, only the rows for every role count" {
-  var routine = routine_of("Drivers,Lab,,* Driver,\nTools,,,HP *,")
-  expect routine.ask(unrecognized("HP Driver"), none) == "Tools"
-  expect routine.ask(unrecognized("Dell Driver"), none) is none
+test "only a row in force with a blank role fits a name for every role" {
+  var routine = routine_of("Drivers,Lab,,* Driver,\nTools,,,HP *,2027-01-07")
+  has_been_asked = each(false, true)
+  if has_been_asked { expect routine.ask(unrecognized("HP Driver")) == "Drivers" }
+
+  expect routine.fits_every_role("HP Driver", date("2027-01-07"))
+  expect not routine.fits_every_role("HP Driver", date("2027-01-08"))
+  expect not routine.fits_every_role("Dell Driver", date("2027-01-07"))
 }
 
 test "of the kinds in force, the first by character code wins, whatever the rows' tags" {

@@ -41,7 +41,8 @@ fn wholly_routine(kinds: Map<Text, Tally>, found: Survey) -> Set<Text> {
   }
 
   counts.retain((name, count) => {
-    count == found.unrecognized[name].machines.size or found.routine_for_any_role.has(name)
+    count == found.unrecognized[name].machines.size
+      or found.routine.fits_every_role(name, found.today)
   })
 
   Set.of(counts.keys())

@@ -13,8 +13,7 @@ pub type Survey {
   pub readonly groups: List<Group>,
   pub readonly skipped: List<Skipped>,
   pub readonly unrecognized: Map<Text, Sightings>,
-  // Those of the unrecognized names that a row in force with a blank role fits.
-  pub readonly routine_for_any_role: Set<Text>,
+  pub readonly routine: Routine,  // What set the accounts' routine software aside.
 }
   // The plain report prints the groups, but it's the accounts that add up to the inventories. So
   // the two have to agree on which differences are in which group.
@@ -71,8 +70,6 @@ pub fn Survey.new(
   Fleet { machines, skipped, unrecognized } = take given
   var declared = Routine(rules)
   var accounts = open_accounts(machines, today, edit declared)
-  routine_for_any_role = fitting_any_role(unrecognized, today, declared)
-
   spec opened = accounts
   unexplained = accounts.map(each => each.unexplained())
   groups = grouping.find(unexplained, min_machines)
@@ -97,7 +94,7 @@ pub fn Survey.new(
     open_is_left(difference, accounts, unexplained, groups)
   }
 
-  Survey { today, accounts, groups, skipped, unrecognized, routine_for_any_role }
+  Survey { today, accounts, groups, skipped, unrecognized, routine: declared }
 }
 
 fn open_accounts(
@@ -122,20 +119,6 @@ fn open_accounts(
   }
 
   accounts
-}
-
-fn fitting_any_role(
-  unrecognized: Map<Text, Sightings>,
-  today: Date,
-  take declared: Routine,
-) -> Set<Text> {
-  var fitting = Set<Text>()
-  for name, _ in unrecognized {
-    extra = software.extra(software.unrecognized(name))
-    if declared.kind_of(extra, none, today) is not none { fitting.add(name) }
-  }
-
-  fitting
 }
 
 // Counting the accounts that leave a difference open finds no more than the search left with it.
