@@ -47,11 +47,11 @@ fn Poll.winner(self) -> Vote? {
   none
 }
 
-// One role's machines.
-type Voters {
-  build: Frozen<Set<Software>>,
-  yet_to_vote: Map<Int, Int> = Map(),  // How many of them, by their group's position.
-}
+// One role's machines, and the groups in which they have yet to vote.
+type Voters { build: Frozen<Set<Software>>, yet_to_vote: List<Turnout> = [] }
+
+// How many of them are in the group at this position.
+type Turnout { group: Int, machines: Int }
 
 fn voters_by_role(groups: [Group], accounts: [Account]) -> Map<Text, Voters> {
   var by_role = Map<Text, Voters>()
@@ -59,7 +59,11 @@ fn voters_by_role(groups: [Group], accounts: [Account]) -> Map<Text, Voters> {
     for member in group.members {
       machine = accounts[member.machine].machine
       edit voters = by_role.get_or_insert_by(machine.role, () => Voters { build: machine.build })
-      voters.yet_to_vote.increment(at)
+      if edit voters.yet_to_vote.last() is some(turnout) and turnout.group == at {
+        turnout.machines += 1
+      } else {
+        voters.yet_to_vote.push(Turnout { group: at, machines: 1 })
+      }
     }
   }
 
@@ -71,7 +75,7 @@ fn Voters.vote(edit self, edit polls: List<Poll>, builds: Builds, known: [Suite]
   @cast(edit polls, poll => some(:upgrade(try poll.versions.upgrade_from(approved))))
 
   // Comparing this build with every other is slow, and most roles have no need to.
-  if @yet_to_vote.any((at, _) => not polls[at].leads.is_empty()) {
+  if @yet_to_vote.any(turnout => not polls[turnout.group].leads.is_empty()) {
     additions = builds.additions_to(@build)
     @cast(edit polls, poll => some(:other_build(try additions.pointed_to(poll.leads))))
   }
@@ -82,9 +86,10 @@ fn Voters.vote(edit self, edit polls: List<Poll>, builds: Builds, known: [Suite]
 
 // Votes in each group for which `choose` has a vote, and leaves the other groups for later.
 fn Voters.cast(edit self, edit polls: List<Poll>, choose: fn(Poll) -> Vote?) {
-  @yet_to_vote.retain((at, count) => {
-    vote = choose(polls[at]) else return true
-    polls[at].votes.get_or_insert(vote, 0) += count
+  @yet_to_vote.retain(turnout => {
+    edit poll = polls[turnout.group]
+    vote = choose(poll) else return true
+    poll.votes.get_or_insert(vote, 0) += turnout.machines
     false
   })
 }
