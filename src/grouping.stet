@@ -48,10 +48,8 @@ pub fn find(machines: [Set<Difference>], min_machines: MinMachines) -> List<Grou
   // In a large fleet this asks for fewer machines. It comes after the leftovers, or it would break
   // up their sets.
   search.group_lone_on_many(seeds)
+  search.drop_and_regroup(seeds)
 
-  // Dropping groups can leave a name on that many machines again.
-  search.drop_small_unrecognized()
-  search.group_lone_on_many(seeds)
   spec limit = max(enough_for_one_difference, min_machines)
   prove every holding in search.holders { holding.size < limit }
 
@@ -104,22 +102,26 @@ fn Search.group_repeated_leftovers(edit self) {
 
 // Leaves no difference open on so many machines that they can't be called unusual.
 fn Search.group_lone_on_many(edit self, seeds: [DifferenceId]) {
+  @group_lone(seeds, max(enough_for_one_difference, @min_machines))
+}
+
+// Dropping groups can leave a name on many machines again, and it's then a group of its own.
+fn Search.drop_and_regroup(edit self, seeds: [DifferenceId]) {
   claim @continues(old self)
   claim every seed in seeds {
     @holders.get(seed) is some(left) and left.size < max(25, @min_machines)
   }
 
   // Every other group stays just as it was, and no small one is added.
-  claim adds_groups(old @groups, @groups, 25)
+  claim adds_groups((old @groups).filter(group => group.may_stay()), @groups, 25)
 
-  @group_lone(seeds, max(enough_for_one_difference, @min_machines))
+  @drop_small_unrecognized()
+  @group_lone_on_many(seeds)
 }
 
 // What the dropped groups explained is open again.
 fn Search.drop_small_unrecognized(edit self) {
   claim @continues(old self)
-
-  // Every other group stays just as it was.
   claim @groups == (old @groups).filter(group => group.may_stay())
 
   @reopen(held_by_small_unrecognized(@groups))
