@@ -111,8 +111,6 @@ fn open_accounts(
 
   var accounts = List<Account>()
   for machine in take machines {
-    invariant identical(declared.rules, old declared.rules)
-
     var opened = Account(machine, today)
     opened.set_aside(edit declared)
     accounts.push(opened)

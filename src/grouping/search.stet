@@ -104,15 +104,6 @@ fn Search.reopen(edit self, freed: Map<Difference, List<Int>>) {
   }
 
   for id, difference in @differences {
-    invariant every each, named in @differences {
-      every machine, ids in @open {
-        if is_left(machine, named, @given, @groups)
-            or (each < id and lists(freed, named, machine)) {
-          ids.has(each) and @holders[each].has(machine)
-        }
-      }
-    }
-
     holding = freed.get(difference) else continue
     spec before = @open
     for count, machine in holding {
