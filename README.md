@@ -1,20 +1,83 @@
 # drift
 
-Compares the software on each workstation with the build approved for its role. It condenses the
-differences into a few groups with a shared history, such as an unfinished upgrade or another
-department's build, and then lists the unusual machines, with the most unusual first.
+A company approves a build, which is a list of software, for each job role. drift compares every
+workstation's inventory with its role's build, and condenses the differences into a few groups of
+machines with a shared history, such as an unfinished upgrade. It then lists the machines that are
+truly unusual. Support staff can deal with each group once, and look at those machines one by one.
 
-    stet build                                        # writes the command to tmp/main
-    tmp/main example --on 2027-01-07                  # prints example/report.txt
-    tmp/main example --on 2027-01-07 --machine WS-06  # one machine, from build to inventory
-    tmp/main example --json                           # for other programs, as of today
-    tmp/main example --min-machines 4                 # a group needs 4 machines, and not 3
-    tmp/main example --strict                         # for an audit: routine.csv isn't read
+## An example
+Run these in the project's folder. The first builds the command as tmp/main, and the second reports on
+the twelve machines in [example/](example), as of 7 January 2027.
 
-The exit code is 0 for any report, 2 for bad input or options, and 3 if output was lost.
+    stet build
+    tmp/main example --on 2027-01-07
 
-## Input
-The folder holds UTF-8 CSV files with headers, as [example/](example) does. Other columns are ignored.
+It prints this report:
+
+    Workstations against their builds on 2027-01-07
+      11 machines: 2 as approved, 7 explained by groups, 2 unusual
+      29 differences: 24 in groups, 1 excused, 4 unexplained
+      1 other machine not compared
+
+      Group  Machines  Differences  Likely history
+          1         4            4  an unfinished upgrade
+          2         3            3  the Finance build in place of their own
+
+    Group 1: an unfinished upgrade
+      missing  Excel 2021 (part of Office 2021)
+      missing  Outlook 2021 (part of Office 2021)
+      extra    Excel 2016
+      extra    Outlook 2016
+      Roles: Finance (2), Sales (2)
+      Machines: WS-03, WS-04, WS-05
+      Also: WS-06
+        but not:  extra    Outlook 2016
+
+    Group 2: the Finance build in place of their own
+      missing  Sales Desk
+      extra    SAP GUI
+      extra    Tax Filer
+      Roles: Sales (3)
+      Machines: WS-07, WS-08, WS-09
+
+    Unusual machines
+      WS-11 (Sales)
+        missing  Zoom
+        extra    "Zoom Workplace Free Edition" (unrecognized)
+        extra    "µTorrent" (unrecognized)
+      WS-10 (Finance)
+        extra    Visio [exception ended 2026-12-31: audit diagrams]
+
+    Excused by exceptions
+      WS-02 (Finance)
+        extra    Visio [excused until 2027-03-31: office move]
+
+    Unrecognized products
+      "Zoom Workplace Free Edition" on 1 machine, version 6.0
+      "µTorrent" on 1 machine, version 3.6
+
+    Not compared
+      WS-12: it isn't in the inventory
+
+A *difference* is a product that's `missing` from a machine, or is `extra` to its build. Read the
+report from the top:
+- **The summary** counts each compared machine once. A machine is "as approved" if it has no
+  differences, or only ones that are excused or routine.
+- **A group** lists differences that occur together, and the machines that have them. WS-03 to WS-05
+  have Excel and Outlook 2016 in place of 2021. A machine under "Also" shares all but what follows "but
+  not", so WS-06 has no Outlook at all. The group's [heading](#headings) is a guess at the cause.
+- **Unusual machines** have a difference that's *unexplained*, which means that it isn't excused,
+  routine or in a group. Those with most come first. WS-10 is here because its exception has ended.
+- **Excused by exceptions** lists the differences that a dated exception still allows.
+- **Unrecognized products** are the names that the catalog doesn't know, just as the inventory spelled
+  them. "Zoom Workplace Free Edition" isn't taken for the approved Zoom, so WS-11 is also missing that.
+- **Not compared** lists the machines that have no role, no build for their role or no inventory rows.
+
+If you declare [routine software](#routine-software), such as drivers, the report ends by counting it.
+
+## Running it on your own fleet
+Put these CSV files in a folder, and give the command that folder in place of `example`. They have to
+be UTF-8 and have headers. Other columns are ignored.
 
 | File | Columns | A row is |
 |-|-|-|
@@ -29,24 +92,54 @@ The folder holds UTF-8 CSV files with headers, as [example/](example) does. Othe
 An exception counts from `from`, which may be blank, through `until`, including that last day. Write
 dates as 2027-03-31.
 
-**Names** have to match the catalog word for word. Case, spacing, parentheses, commas and lone
+| Option | What it does |
+|-|-|
+| `--on 2027-01-07` | It judges exceptions and routine rows by that day, and not by today in the local time zone. |
+| `--machine WS-06` | It shows one machine's build, differences and inventory. |
+| `--json` | It prints the whole report as JSON, for other programs. It can't be used with `--machine`. |
+| `--min-machines 4` | It makes a group need four machines, and not three. The least is two. |
+| `--strict` | It doesn't read routine.csv, so that an audit sets nothing aside. |
+
+The exit code is 0 for any report, 2 for bad input or options, and 3 if output was lost.
+
+### Limits
+- A misnamed optional file or column is passed over without a word. With `exception.csv`, nothing is
+  excused. If the inventory's column is `DisplayVersion`, no catalog row that asks for a version fits.
+- An inventory that's cut off at the end of a line gives no error. A machine that lost some of its rows
+  seems to be missing software, and one that lost them all isn't compared.
+- A machine that isn't compared shows none of its cataloged products, in any output. Only its
+  unrecognized names are shown.
+
+## The rules in detail
+[NOTES.md](NOTES.md) has the rules that must always hold, and some finer points.
+
+### Names
+Names have to match the catalog word for word. Case, spacing, parentheses, commas and lone
 dashes don't count. In the catalog, the word `#` stands for any version number, and
 `3.12.#` for any in that series, but `C#` and `v#` stand only for themselves. A `version` of `6` asks
 for 6 or 6.anything in the inventory's version column, whatever follows after a space, and a blank one
 takes any. So `6.2.1 (4501)` and `6 beta` both count as 6. Whatever else is installed is shown as
 unrecognized, in quotes, under its original name.
 
-**Trademark signs** are `®`, `™`, `(R)` and `(TM)`. One that's directly before a letter, a digit, `#`
+The trademark signs are `®`, `™`, `(R)` and `(TM)`. One that's directly before a letter, a digit, `#`
 or `*` stands for a space, so `Java(TM)8` fits `Java 8`. Any other is as if it weren't there, so
 `SAS(R)/STAT` fits `SAS/STAT`. That goes for the inventory, the catalog and routine names alike, and
 catalog rows that then clash are refused.
 
-**Tags** such as `x64` and `en-US` are matched apart from the other words. A catalog row fits only a
-name that has all of the row's tags. Their place, order and repetition don't count, nor do further
-tags, and `x64` isn't `64-bit`. A row that fits gives way to another that fits and has all of its
-tags and more. If the rows that remain are all for one product, that product wins. If they're for
-several, it's a tie, and the name is unrecognized. Say that `Firefox`, `Firefox (x86)` and
-`Firefox (de-DE)` are the rows of three products:
+### Tags
+A tag is a word that says which processor or language an installer was for. These are all of them:
+- The processors are `x64`, `x86`, `x86_64`, `amd64`, `arm64`, `32-bit` and `64-bit`.
+- The languages are `en-us`, `en-gb`, `de-de`, `es-es`, `fr-fr`, `it-it`, `ja-jp`, `nl-nl`, `pt-br` and
+  `zh-cn`.
+
+Other languages, such as `sv-se`, aren't tags. So the row `Word 2021` fits `Word 2021 - de-de`, but
+`Word 2021 - sv-se` is unrecognized until it has a row of its own.
+
+Tags are matched apart from the other words. A catalog row fits only a name that has all of the row's
+tags. Their place, order and repetition don't count, nor do further tags, and `x64` isn't `64-bit`. A
+row that fits gives way to another that fits and has all of its tags and more. If the rows that remain
+are all for one product, that product wins. If they're for several, it's a tie, and the name is
+unrecognized. Say that `Firefox`, `Firefox (x86)` and `Firefox (de-DE)` are the rows of three products:
 
 | The inventory's name | The row that wins |
 |-|-|
@@ -57,7 +150,8 @@ several, it's a tie, and the name is unrecognized. Say that `Firefox`, `Firefox 
 Two rows for different products are refused if they have the same tags, and one name and version
 could fit both. The order of the rows never changes what a name means.
 
-**Routine software.** Drivers, runtimes and updates can be declared routine, once for the fleet:
+### Routine software
+Drivers, runtimes and updates can be declared routine, once for the fleet:
 
     kind,role,product,name,until
     Drivers,,,Dell * Driver,
@@ -87,7 +181,8 @@ kind and name is routine. "Unrecognized products" leaves out a name that's shown
 on every compared machine that has it. But if a machine that isn't compared has the name, it stays,
 unless a row in force with a blank role fits it. The JSON's `unrecognized` leaves out none.
 
-**Groups.** A machine joins a group if it has three quarters of the group's differences, not counting
+### Groups
+A machine joins a group if it has three quarters of the group's differences, not counting
 any that are excused, routine or in another group. It may be in several groups. Where the report says
 "but not", that difference isn't counted in this group for those machines, because they don't have it,
 it's excused or routine, or another group took it, even one that was then dropped. What those groups
@@ -108,38 +203,53 @@ dropping groups leaves a name unexplained on 25 machines, it becomes a group of 
 That has a cost: a machine with only that name isn't unusual, even if the name is mimikatz. So staff
 should also read "Unrecognized products".
 
-**Expired exceptions.** A group is headed "exceptions that have expired" if, on more than half of its
-machines, every difference in that group has an expired exception. A difference under "but not" needs
-none. Otherwise the group has the heading that it would have with no expired exceptions.
-
-**Upgrades.** Names can't always say which of two versions is newer. A product's version is a year if
-the first number in its name, as the report shows it and up to any dot, is from 1990 through 2099. A
-year and a version that isn't one, such as Word 2016 and Word 365, can't be put in order. Of any other
-two, the larger number is taken for the newer. A group that's mostly other versions of approved
-products gets the first of these headings that fits, if most of its machines agree on it:
+### Headings
+A heading is a guess, and never changes which differences are reported. A group gets the first of
+these that fits. "Most" machines always means more than half of the group's.
 
 | Heading | When |
 |-|-|
-| an unfinished upgrade | some extra version is older than an approved one |
-| another version of approved software | some extra version and an approved one can't be put in order |
-| an upgrade ahead of the build | otherwise |
+| exceptions that have expired | On most machines, each of the group's differences has an expired exception. A machine under "Also" needs none for a difference under "but not". |
+| an unfinished upgrade | For most machines, the group is an upgrade in which some extra version is older than an approved one. |
+| another version of approved software | For most, it's an upgrade in which none is older, and some extra version and an approved one can't be put in order. |
+| an upgrade ahead of the build | For most, it's an upgrade that's neither of those. |
+| the Finance build in place of their own | Most point to the same other build, and most lack three quarters of their own products. |
+| the Finance build on top of their own | Most point to the same other build, and most have three quarters of their own products, or had none to lose. |
+| the Finance build, and some of their own | Most point to the same other build, and neither of those is true. |
+| an incomplete Office | For most, the group is no upgrade and points to no build, and its differences are some, but not all, of the components of the same approved suite. |
+| approved software that was removed or never arrived | Every difference is a missing product. |
+| software added outside the build | Every difference is an extra. |
+| cause unknown | None of the others fits. |
+
+Finance and Office stand for any role and any suite. A machine's *own products* are those that its
+build has and the named build hasn't. Expired exceptions play no part in any heading but the first.
+
+**Upgrades.** A group is an *upgrade* for a machine if three quarters of its differences are other
+versions of that machine's approved products, or the approved versions that those displace. Two
+products are taken for versions of one if their names, as the report shows them, differ only in
+numbers.
+
+Names can't always say which of two versions is newer. A product's version is a year if the first
+number in its name, up to any dot, is from 1990 through 2099. A year and a version that isn't one,
+such as Word 2016 and Word 365, can't be put in order. Of any other two, the larger number is taken
+for the newer.
 
 **Another department's build.** A build *accounts for* a group's extra if it has that product, and for
-a missing product if it hasn't. Unless a group is an upgrade for it, a machine points to a build that
+a missing product if it hasn't. Unless a group is an upgrade for it, a machine *points to* a build that
 accounts for three quarters of the group's differences, and at least two, if the group's extras include
 three quarters of what that build adds to the machine's own, and at least one. Of several, it points to
-the one that accounts for most.
+the one that accounts for the most differences.
 
-A heading names a build if more than half of the group's machines point to the same one. Every build
-that accounts for at least as many differences is then considered. The heading names the one of which
-the group's machines lack the fewest products, added up over their inventories. Routine software counts
-as installed. In a tie, at either step, the smallest is taken, and then the first by name in any case.
+If most machines point to the same build, every build that accounts for at least as many differences
+is considered, even one that has none of the group's extras. The heading names the one of which the
+group's machines lack the fewest products, added up over their inventories. Routine software counts as
+installed. In a tie, at either step, the smallest is taken, and then the first by name in any case.
 
-## How sure it is
-The proofs start once the files have been read, and stop before the report is put into words. Below,
-a difference is *unexplained* if it isn't excused, routine or in a group.
+## What's proved, and what's only tested
+The proofs start once the files have been read, and stop before the report is put into words.
+`stet prove --thorough` checks them, and `stet test --thorough --scripts` runs the tests.
 
-Proved, for every input:
+These are proved for every input:
 - Comparing and grouping drop or alter no machine and no unrecognized name, and judge every machine
   by the day that was asked for.
 - A machine's build, with its group and individual differences, gives exactly its normalized
@@ -168,11 +278,11 @@ Proved, for every input:
 - A suite is recognized just when all of its components are there, and it doesn't lie within a larger
   suite that's all there. Folding components into suites loses and adds nothing.
 
-Checked on every run: no difference of a machine is put in a group twice, or in two groups. Given
+Every run checks that no difference of a machine is put in a group twice, or in two groups. Given
 that check, it's proved that the groups and each machine's own list of differences agree on which
 are in which group.
 
-Only tested:
+These jobs are only tested:
 - Reading the files, and finding today's date. That includes giving each machine its build, inventory
   and exceptions, telling that it can't be compared, and turning a row's suite into its components.
 - Reading a name's trademark signs, splitting it into words and tags, and telling whether it fits a
@@ -190,9 +300,8 @@ finds five planted histories among 20,000 noisy machines. Headings are compared 
 drawn fleets with overlapping builds, and trademark signs are tried at any place in drawn names. A
 script checks that the report and the JSON take about as long with 2,000 roles as with 20.
 
-By hand, 100,000 machines with ten million inventory rows took about 4 seconds and 1.3 GB. It's slower
-when machines have many differences: with 100 unrecognized names on each, it took about 75 seconds
-and 5 GB. Two hundred routine rows about halved the time when they set most differences aside, and
-added up to a fifth when they set nothing aside, or there were half a million distinct names.
-Dropping groups makes the report longer: when all of ten million differences were in groups of nine,
-it took 23 seconds and 6 GB, against 17 seconds and 5 GB with the groups kept.
+## Time and memory
+Expect a fleet of 100,000 machines, with up to ten million inventory rows, to take five to ten seconds
+and about 2 GB, whether it has 20 roles or 2,000. What costs more is the number of differences. If each
+of those machines has a hundred unrelated names that the catalog doesn't know, expect one or two
+minutes and 5 to 6 GB. Declaring such software routine shortens that, though not with `--strict`.
