@@ -43,8 +43,6 @@ None.
 - A suite with a product's name is refused. So is a machine with two roles, and an exception that has
   no end or ends before it begins.
 - A catalog name may be nothing but tags, and then fits only names that are nothing but tags.
-- A machine with no role, no build for its role or no inventory rows is listed as not compared. Its
-  unrecognized products are still shown.
 - An inventory row with neither a name nor a version only says that the machine was inventoried. A
   name of just spaces is an unrecognized name.
 - Only its components show that a suite is installed, and not its own line in the inventory. That
@@ -56,7 +54,6 @@ None.
 - An exception for a suite covers each of its components separately.
 - An excused difference is an individual difference that's marked as excused, so a machine's approved
   build is just its role's.
-- A machine whose differences are all excused or routine counts as approved.
 - An exception that matches no difference isn't reported.
 - routine.csv needs all five of its columns. A row that fits nothing isn't reported.
 - Kinds are told apart by their spelling, so "Drivers" and "drivers" are two.
@@ -66,17 +63,9 @@ None.
   Such a word never fits a tag: `x*` doesn't fit "x64".
 - A routine name with no words but tags, or none at all, as in "(R)", is refused. `3.12.#` isn't.
 - The plain report writes an invisible or control character as <U+200B>. The JSON has the name as it is.
-- A group's likely history is a guess. It takes two products for versions of one if their catalog
-  names differ only in numbers.
 - A number in a product's name is a word of digits and dots, whose leading zeros don't count. So the
   first number of "7-Zip 2019" is 2019, and "Word2016" has none.
-- Another build is "in place of their own" if most of the group's machines lack three quarters of the
-  products that their own build has and it doesn't, and "on top of their own" if most have as much.
 - When machines from several departments get one build, what they gained is one group, and what each
   department lost may be another, headed "approved software that was removed or never arrived".
 - A group that rule 10 makes after others were dropped is ordered like any other, and comes last in a
   tie. It stays apart from an earlier group of the same name, so that name can have two.
-- Without --on, the day is today in the local time zone.
-- For the heading "exceptions that have expired", a machine under "Also" needs no expired exception for
-  a difference under "but not".
-- A heading may name a build that has none of the group's extras.
